@@ -1,0 +1,89 @@
+// What the team has written down, and the changes that they can make to it. Nothing here is worked
+// out: heights always come afresh from these readings.
+import ./lengths { Millimeters, Tolerance }
+
+pub type Name = Text where not it.is_empty(), "can't be blank"
+
+// A backsight is the first reading from an instrument position, and a foresight is the last.
+pub type Sight = backsight | intermediate | foresight
+
+// A place on a channel's bed.
+pub data Station { channel: Name, distance: Millimeters }
+
+pub data Reading { sight: Sight, point: Name, staff: Millimeters, station: Station? = none }
+
+pub data Book {
+  tolerance: Tolerance = 10,
+  known_heights: Map<Name, Millimeters> = Map(),
+  readings: List<Reading> = [],  // in the order that they were taken
+}
+
+pub type Change =
+  | insert(row: Size, Reading)
+  | replace(row: Size, Reading)
+  | remove(row: Size)
+  | set_known_height(Name, Millimeters?)  // With none, the point is no longer known.
+  | set_tolerance(Tolerance)
+
+pub fn Book.can_apply(self, change: Change) -> Bool {
+  match change {
+    :insert(row, _) => row <= @readings.size
+    :replace(row, _) | :remove(row) => row < @readings.size
+    :set_known_height(_, _) | :set_tolerance(_) => true
+  }
+}
+
+// Returns the change that undoes this one.
+pub fn Book.apply(edit self, change: Change) -> Change {
+  require @can_apply(change)
+  claim @can_apply(result)
+
+  // A change touches only what it names.
+  claim @readings == match change {
+    :insert(row, reading) => (old @readings)[..row] + [reading] + (old @readings)[row..]
+    :replace(row, reading) => (old @readings)[..row] + [reading] + (old @readings)[row + 1..]
+    :remove(row) => (old @readings)[..row] + (old @readings)[row + 1..]
+    :set_known_height(_, _) | :set_tolerance(_) => old @readings
+  }
+
+  claim @tolerance == if change is :set_tolerance(tolerance) { tolerance } else { old @tolerance }
+  claim every name: Name {
+    @known_heights.get(name) == match change {
+      :set_known_height(point, height) if point == name => height
+      else => (old @known_heights).get(name)
+    }
+  }
+
+  match change {
+    :insert(row, reading) => {
+      @readings.insert(row, reading)
+      :remove(row)
+    }
+    :replace(row, reading) => :replace(row, replace(edit @readings[row], reading))
+    :remove(row) => :insert(row, @readings.remove(row))
+    :set_known_height(point, height) => {
+      previous = @known_heights.swap_remove(point)
+      if height is some(known) { @known_heights[point] = known }
+      :set_known_height(point, previous)
+    }
+    :set_tolerance(tolerance) => :set_tolerance(replace(edit @tolerance, tolerance))
+  }
+}
+
+pub proof fn undo_restores_the_book(book: Book, change: Change) {
+  require book.can_apply(change)
+  claim after_undo(book, change).readings == book.readings
+  claim after_undo(book, change).tolerance == book.tolerance
+  claim every name: Name {
+    after_undo(book, change).known_heights.get(name) == book.known_heights.get(name)
+  }
+}
+
+fn after_undo(book: Book, change: Change) -> Book {
+  require book.can_apply(change)
+
+  var changed = book
+  undo = changed.apply(change)
+  _ = changed.apply(undo)
+  changed
+}
