@@ -1,0 +1,97 @@
+// Turns staff readings into heights, before any correction.
+import ./book { Book, Reading }
+
+pub data Level {
+  position: Int,   // which of its circuit's instrument positions it was read from, counting from 1
+  telescope: Int,  // the height of the line of sight
+  ground: Int,     // the height of the point under the staff
+}
+
+// Why a reading doesn't follow on from the one above it.
+pub table Gap   | message: Str {
+  unknown_point | "No height: a backsight must be on a known point or the last foresight's."
+  no_backsight  | "No height: this instrument position needs a backsight first."
+}
+
+pub fn starts_circuit(book: Book, reading: Reading) -> Bool {
+  reading.sight is :backsight and book.known_heights.has(reading.point)
+}
+
+pub fn gap_at(book: Book, row: Size) -> Gap? {
+  require row < book.readings.size
+
+  reading = book.readings[row]
+  if starts_circuit(book, reading) { return none }
+  above = book.readings.get(row - 1)
+  if reading.sight is :backsight {
+    if above is some(last) and last.sight is :foresight and last.point == reading.point {
+      return none
+    }
+
+    return :unknown_point
+  }
+
+  if above is some(last) and last.sight is not :foresight { none } else { :no_backsight }
+}
+
+// The rules of leveling, for one reading. `above` is the level of the reading above it.
+pub spec fn is_leveled(book: Book, row: Int, above: Level?, level: Level?) -> Bool {
+  reading = book.readings.get(row) else return false
+  if reading.sight is :backsight and book.known_heights.get(reading.point) is some(known) {
+    return level is some(own)
+      and own.position == 1
+      and own.ground == known
+      and own.telescope == known + reading.staff
+  }
+
+  last = book.readings.get(row - 1) else return level is none
+  from = above else return level is none
+  if reading.sight is :backsight {
+    // The instrument has moved, and the staff has stayed where it was.
+    if last.sight is not :foresight or last.point != reading.point { return level is none }
+    return level is some(own)
+      and own.position == from.position + 1
+      and own.ground == from.ground
+      and own.telescope == from.ground + reading.staff
+  }
+
+  // The staff has moved, and the instrument has stayed where it was.
+  if last.sight is :foresight { return level is none }
+  level is some(own)
+    and own.position == from.position
+    and own.telescope == from.telescope
+    and own.ground == from.telescope - reading.staff
+}
+
+// Gives each reading its level, or none if it can't be traced back to a known point.
+pub fn levels(book: Book) -> List<Level?> {
+  claim result.size == book.readings.size
+  claim every row, level in result {
+    is_leveled(book, row, if row > 0 { result[row - 1] } else { none }, level)
+  }
+
+  var found = List<Level?>()
+  for row in 0..book.readings.size {
+    found.push(level_at(book, row, if row > 0 { found[row - 1] } else { none }))
+  }
+
+  found
+}
+
+fn level_at(book: Book, row: Size, above: Level?) -> Level? {
+  require row < book.readings.size
+  claim is_leveled(book, row, above, result)
+
+  reading = book.readings[row]
+  if reading.sight is :backsight and book.known_heights.get(reading.point) is some(known) {
+    return Level { position: 1, telescope: known + reading.staff, ground: known }
+  }
+
+  if gap_at(book, row) is not none { return none }
+  from = try above
+  if reading.sight is :backsight {
+    Level { ..from, position: from.position + 1, telescope: from.ground + reading.staff }
+  } else {
+    Level { ..from, ground: from.telescope - reading.staff }
+  }
+}
