@@ -1,0 +1,131 @@
+// Gathers the points on a channel's bed, and decides which way it drained.
+import ./book { Book, Name }
+import ./lengths { Millimeters, Tolerance }
+import ./sheet { Line }
+
+pub data BedPoint { row: Size, distance: Millimeters, height: Int, is_corrected: Bool }
+
+// `drop` is how far the bed falls between the two distances.
+pub data Fall { from: Millimeters, to: Millimeters, drop: Int }
+
+pub type Flow =
+  | too_few_points  // There aren't corrected heights at two distances.
+  | too_level(Fall)
+  | drains(Fall)
+
+// In the order that they first appear.
+pub fn names(book: Book) -> List<Name> {
+  Set.of(book.readings.filter_map(reading => reading.station?.channel)).keys()
+}
+
+// The channel's readings that have a height, with the corrected one wherever there is one.
+pub fn bed(book: Book, lines: [Line?], channel: Str) -> List<BedPoint> {
+  require lines.size == book.readings.size
+  claim every point in result { is_point_of(book, lines, channel, point) }
+  claim every row in 0..lines.size {
+    if is_on_bed(book, lines, channel, row) {
+      any point in result { point.row == row }
+    }
+  }
+
+  var points = List<BedPoint>()
+  for row, reading in book.readings {
+    invariant every point in points { is_point_of(book, lines, channel, point) }
+    invariant every done in 0..row {
+      if is_on_bed(book, lines, channel, done) {
+        any point in points { point.row == done }
+      }
+    }
+
+    station = reading.station else continue
+    line = lines[row] else continue
+    if station.channel != channel { continue }
+    points.push(BedPoint {
+      row,
+      distance: station.distance,
+      height: line.corrected else line.level.ground,
+      is_corrected: line.corrected is not none,
+    })
+  }
+
+  points
+}
+
+spec fn is_on_bed(book: Book, lines: [Line?], channel: Str, row: Int) -> Bool {
+  book.readings.get(row)?.station is some(station)
+    and station.channel == channel
+    and lines.get(row) is some(some(_))
+}
+
+spec fn is_point_of(book: Book, lines: [Line?], channel: Str, point: BedPoint) -> Bool {
+  station = book.readings.get(point.row)?.station else return false
+  some(some(line)) = lines.get(point.row) else return false
+  station.channel == channel
+    and station.distance == point.distance
+    and if point.is_corrected {
+      line.corrected == point.height
+    } else {
+      line.corrected is none and line.level.ground == point.height
+    }
+}
+
+// Compares the two ends of the stretch that has corrected heights.
+pub fn flow(points: [BedPoint], tolerance: Tolerance) -> Flow {
+  // A direction is claimed only if all the readings at the two ends bear it out, and it's downhill.
+  claim if result is :drains(fall) {
+    are_ends(points, fall.from, fall.to)
+      and falls_by(points, fall.from, fall.to, fall.drop)
+      and fall.drop >= tolerance
+      and fall.drop > 0
+  }
+
+  // And it's claimed whenever they do.
+  claim every a in points {
+    every b in points {
+      if are_ends(points, a.distance, b.distance)
+          and falls_by(points, a.distance, b.distance, max(tolerance, 1)) {
+        result is :drains(fall) and fall.from == a.distance and fall.to == b.distance
+      }
+    }
+  }
+
+  trusted = points.filter(point => point.is_corrected)
+  first = trusted.min_by(point => point.distance) else return :too_few_points
+  last = trusted.max_by(point => point.distance) else return :too_few_points
+  if first.distance == last.distance { return :too_few_points }
+
+  onward = least_fall(trusted, first.distance, last.distance)
+  backward = least_fall(trusted, last.distance, first.distance)
+  fall = if onward.drop >= backward.drop { onward } else { backward }
+
+  // Even with a tolerance of 0, a level bed has no direction.
+  if fall.drop >= tolerance and fall.drop > 0 { :drains(fall) } else { :too_level(fall) }
+}
+
+// An end may have been read more than once, so this takes the pair of readings that falls least.
+fn least_fall(points: [BedPoint], from: Millimeters, to: Millimeters) -> Fall {
+  top = points.filter(point => point.distance == from).min_by(point => point.height)
+    else panic("there's a point at each end")
+  bottom = points.filter(point => point.distance == to).max_by(point => point.height)
+    else panic("there's a point at each end")
+  Fall { from, to, drop: top.height - bottom.height }
+}
+
+spec fn are_ends(points: [BedPoint], one: Int, other: Int) -> Bool {
+  one != other
+    and (any point in points { point.is_corrected and point.distance == one })
+    and (any point in points { point.is_corrected and point.distance == other })
+    and every point in points {
+      if point.is_corrected { min(one, other) <= point.distance <= max(one, other) }
+    }
+}
+
+spec fn falls_by(points: [BedPoint], from: Int, to: Int, drop: Int) -> Bool {
+  every high in points {
+    every low in points {
+      if high.is_corrected and low.is_corrected and high.distance == from and low.distance == to {
+        high.height - low.height >= drop
+      }
+    }
+  }
+}
