@@ -1,5 +1,6 @@
 // What the team has written down, and the changes that they can make to it. Nothing here is worked
 // out: heights always come afresh from these readings.
+import json { Json }
 import ./lengths { Millimeters, Tolerance }
 
 pub type Name = Text where not it.is_empty(), "can't be blank"
@@ -16,6 +17,15 @@ pub data Book {
   tolerance: Tolerance = 10,
   known_heights: Map<Name, Millimeters> = Map(),
   readings: List<Reading> = [],  // in the order that they were taken
+}
+
+pub Station is Json { distance as "distance_mm" }
+pub Reading is Json { staff as "staff_mm" }
+
+pub Book is Json {
+  is_saved = true
+  tolerance as "tolerance_mm"
+  known_heights as "known_heights_mm"
 }
 
 pub type Change =
