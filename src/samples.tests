@@ -22,3 +22,17 @@ pub fn book_of(readings: List<Reading>) -> Book {
 pub fn on_bed(channel: Name, distance: Millimeters, staff: Millimeters) -> Reading {
   Reading { ..inter("Bed", staff), station: Station { channel, distance } }
 }
+
+// Three positions from BM1 and back to it, which close `error` millimeters high.
+pub fn channel_circuit(error: Int) -> List<Reading> {
+  [
+    back("BM1", 1500),
+    on_bed("East", 0, 2100),
+    fore("T1", 900),
+    back("T1", 1200),
+    on_bed("East", 42_500, 2500),
+    fore("T2", 1700),
+    back("T2", 1400),
+    fore("BM1", 1500 - error),
+  ]
+}

@@ -1,0 +1,27 @@
+// Runs the view with no terminal, for the tests of each part of the screen.
+import extra/term_ui as ui
+import extra/tui { Frame }
+import ./app { App }
+import ./book { Book }
+import ./view
+
+pub data Screen { app: App, session: ui.Session }
+
+pub fn open(book: Book, size: (Int, Int) = (80, 24)) -> Screen {
+  Screen { app: App.new(book), session: ui.Session.new(size) }
+}
+
+pub fn Screen.frame(edit self) -> Frame {
+  @session.render((edit provider) => with ui.View = edit provider { view.show(edit @app) })
+}
+
+// Returns the text on the screen after these keys are typed.
+pub fn Screen.press(edit self, keys: Str) -> Text {
+  @session.send_keys(keys, uses_alt: false)
+  @frame().text()
+}
+
+pub fn text_of(book: Book, size: (Int, Int) = (80, 24)) -> Text {
+  var screen = open(book, size)
+  screen.press("")
+}

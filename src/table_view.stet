@@ -1,0 +1,142 @@
+// The table of readings, laid out like a page of a level book.
+import extra/term_ui as ui
+import extra/tui { Style }
+import ./book { Sight }
+import ./closure { Closure }
+import ./lengths { meters, short_meters, signed }
+import ./levels
+import ./styles
+import ./survey { Survey }
+
+table Column | title: Str  | align: ui.Align {
+  number     | "#"         | :right
+  point      | "Point"     | :left
+  back       | "Back"      | :right
+  inter      | "Inter"     | :right
+  fore       | "Fore"      | :right
+  telescope  | "Scope"     | :right
+  share      | "mm"        | :right
+  height     | "Height"    | :right
+  corrected  | "Corrected" | :right
+  station    | "Channel"   | :left
+}
+
+data Cell { text: Text = "", style: Style = styles.plain }
+
+const widest_point_name = 12
+
+// Returns the row that's selected now.
+pub fn show(survey: Survey, selected: Size) -> Size {
+  // Columns are as wide as the rows within a screen of the selection need.
+  count = survey.book.readings.size
+  nearby = (max(selected - 200, 0), min(selected + 200, count))
+  widths = Column.all.map(column => width_of(survey, column, nearby.0, nearby.1))
+
+  draw_row(widths, column => Cell { text: column.title, style: styles.strong })
+  ui.list("readings", count, selected, row => {
+    draw_row(widths, column => cell(survey, row, column))
+    if remark(survey, row) is some(note) {
+      ui.row(() => {
+        ui.label("", width: widths[0])
+        ui.text(" └ {note.text}", style: note.style, width: :fill)
+      })
+    }
+  })
+}
+
+fn width_of(survey: Survey, column: Column, from: Size, to: Size) -> ui.Length {
+  if column is :station { return :fill }
+  var widest = column.title.size
+  for row in from..to {
+    widest = max(widest, tui.display_width(cell(survey, row, column).text))
+  }
+
+  :fixed(if column is :point { min(widest, widest_point_name) } else { widest })
+}
+
+fn draw_row(widths: [ui.Length], cell_in: fn(Column) -> Cell) {
+  ui.row(
+    gap: 1,
+    () => for column in Column.all {
+      shown = cell_in(column)
+      ui.label(shown.text, style: shown.style, align: column.align, width: widths[Int(column)])
+    },
+  )
+}
+
+fn cell(survey: Survey, row: Size, column: Column) -> Cell {
+  reading = survey.book.readings[row]
+  worked = survey.lines[row]
+  match column {
+    :number => Cell { text: "{row + 1}", style: styles.muted }
+    :point => Cell {
+      text: reading.point,
+      style: Style { bold: survey.book.known_heights.has(reading.point) },
+    }
+    :back | :inter | :fore if column == column_for(reading.sight) => Cell {
+      text: meters(reading.staff),
+    }
+    :telescope if reading.sight is :backsight and worked is some(line) => Cell {
+      text: meters(line.level.telescope),
+    }
+    :share
+      if reading.sight is :backsight
+        and worked is some(line)
+        and line.closure is :adjusted(adjustment) => Cell {
+          text: signed(adjustment.share_of(line.level.position)),
+          style: styles.good,
+        }
+    :height if worked is some(line) => Cell { text: meters(line.level.ground) }
+    :height => Cell { text: "?", style: styles.alarm }
+    :corrected if worked?.corrected is some(height) => Cell {
+      text: meters(height),
+      style: styles.good,
+    }
+    :corrected if worked?.closure is some(:flagged(_)) => Cell {
+      text: "flagged",
+      style: styles.alarm,
+    }
+    :corrected if worked is not none => Cell { text: "open", style: styles.pending }
+    :station if reading.station is some(station) => Cell {
+      text: "{station.channel} {short_meters(station.distance)} m",
+    }
+    :back | :inter | :fore | :telescope | :share | :corrected | :station => Cell {}
+  }
+}
+
+table column_for(sight: Sight) -> Column {
+  :backsight    => :back
+  :intermediate => :inter
+  :foresight    => :fore
+}
+
+// What's written under a reading that ends a circuit, or that doesn't follow from the one above.
+fn remark(survey: Survey, row: Size) -> Cell? {
+  if levels.gap_at(survey.book, row) is some(gap) {
+    return Cell { text: gap.message, style: styles.alarm }
+  }
+
+  line = try survey.lines[row]
+  if line.ends_circuit { verdict(line.closure) } else { none }
+}
+
+fn verdict(outcome: Closure) -> Cell {
+  match outcome {
+    :open => Cell {
+      text: "Open until there's a foresight on a known point.",
+      style: styles.pending,
+    }
+    :flagged(error) => Cell {
+      text: "OUTSIDE TOLERANCE: closing error {signed(error)} mm. Left unadjusted.",
+      style: styles.alarm,
+    }
+    :adjusted(adjustment) if adjustment.error == 0 => Cell {
+      text: "Closes exactly.",
+      style: styles.good,
+    }
+    :adjusted(adjustment) => Cell {
+      text: "Closing error {signed(adjustment.error)} mm, spread over {adjustment.positions.with_noun("position", "positions")}.",
+      style: styles.good,
+    }
+  }
+}
