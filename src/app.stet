@@ -1,14 +1,76 @@
 // The state of the interface, and what the user can do to it.
-import ./book { Book }
+import ./book { Book, Change }
+import ./forms { Complaint, Form }
+import ./lengths { meters }
 import ./survey { Survey }
 
+pub data Dialog { form: Form, complaint: Complaint? = none }
+
 // This is copied at every key, so the parts that grow are Frozen.
-pub type App { pub readonly survey: Frozen<Survey>, pub readonly selected: Size }
+pub type App {
+  pub readonly survey: Frozen<Survey>,
+  pub readonly selected: Size,
+  pub dialog: Dialog? = none,
+  pub notice: Text = "",  // what the last key did
+  undos: Frozen<List<Change>>,
+}
 
 // The last reading is selected, since that's where the work carries on.
 pub fn App.new(take book: Book) -> App {
   selected = max(book.readings.size - 1, 0)
-  App { survey: Frozen.of(Survey.new(book)), selected }
+  App { survey: Frozen.of(Survey.new(book)), selected, undos: Frozen.of([]) }
 }
 
 pub fn App.select(edit self, row: Size) { @selected = row }
+
+pub fn App.open(edit self, take form: Form) { @dialog = Dialog { form } }
+
+// Makes the dialog's change and closes it, or else leaves it open with a complaint.
+pub fn App.submit(edit self) {
+  edit open = @dialog else return
+  change = open.form.to_change(@survey.book) catch complaint {
+    open.complaint = complaint
+    return
+  }
+
+  @dialog = none
+  @make_change(change)
+}
+
+pub fn App.undo(edit self) {
+  change = copy @undos.last() else {
+    @notice = "There's nothing to undo."
+    return
+  }
+
+  @undos.edit_value(undos => _ = undos.pop())
+  _ = @apply(change)
+  @notice = "Undone. {@notice}"
+}
+
+fn App.make_change(edit self, change: Change) {
+  undo = @apply(change)
+  @undos.edit_value(undos => undos.push(undo))
+}
+
+// Every change to the book comes through here. Returns the change that undoes it.
+fn App.apply(edit self, change: Change) -> Change {
+  var book = @survey.book
+  undo = book.apply(change)
+  @survey = Frozen.of(Survey.new(book))
+  @notice = describe(change, undo)
+  undo
+}
+
+fn describe(change: Change, undo: Change) -> Text {
+  match change {
+    :insert(row, reading) => "Row {row + 1} added: {reading.sight} on {reading.point}."
+    :replace(row, _) => "Row {row + 1} changed."
+    :remove(row) => "Row {row + 1} deleted."
+    :set_known_height(point, none) => "{point} is no longer a known point."
+    :set_known_height(point, some(height)) if undo is :set_known_height(_, some(before)) =>
+      "{point} changed from {meters(before)} m to {meters(height)} m."
+    :set_known_height(point, some(height)) => "{point} is known at {meters(height)} m."
+    :set_tolerance(tolerance) => "The tolerance is {tolerance} mm."
+  }
+}

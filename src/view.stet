@@ -1,8 +1,8 @@
 // What the screen shows, and what each key does.
 import extra/term_ui as ui
 import ./app { App }
-import ./book { Book }
-import ./lengths { meters }
+import ./form_view
+import ./forms { KnownPointForm }
 import ./styles
 import ./survey { Survey }
 import ./table_view
@@ -10,13 +10,28 @@ import ./table_view
 // This runs again after every key or timer, so change the state only inside a handler, such as
 // `if ui.is_pressed(…)` or `if ui.every(…)`.
 pub fn show(edit app: App) {
+  // A notice lasts until the next key.
+  ui.intercept_keys(_ => {
+    app.notice.clear()
+    false
+  })
+
   heading(app.survey)
   ui.panel("Readings, in meters", height: :fill, () => {
     app.select(table_view.show(app.survey, app.selected))
   })
 
-  if ui.is_pressed(:char('q'), help: "quit") { ui.quit() }
+  ui.label(app.notice)
+  keys(edit app)
   ui.key_help()
+  form_view.show(edit app)
+}
+
+fn keys(edit app: App) {
+  if ui.is_pressed(:char('k'), help: "known") { app.open(:known_point(KnownPointForm {})) }
+  if ui.is_pressed(:char('t'), help: "tolerance") { app.open(:tolerance("")) }
+  if ui.is_pressed(:char('u'), help: "undo") { app.undo() }
+  if ui.is_pressed(:char('q'), help: "quit") { ui.quit() }
 }
 
 fn heading(survey: Survey) {
@@ -28,11 +43,7 @@ fn heading(survey: Survey) {
       ui.label("{flagged.with_noun("circuit", "circuits")} flagged", style: styles.alarm)
     }
 
-    known = known_points(survey.book)
+    known = form_view.known_points(survey.book)
     ui.label("Known: {if known.is_empty() { "none" } else { known.join(", ") }}", width: :fill)
   })
-}
-
-fn known_points(book: Book) -> List<Text> {
-  book.known_heights.map((point, height) => "{point} {meters(height)}").sorted()
 }
