@@ -1,6 +1,6 @@
 // The state of the interface, and what the user can do to it.
-import ./book { Book, Change }
-import ./forms { Complaint, Form }
+import ./book { Book, Change, Sight }
+import ./forms { Complaint, Form, ReadingForm }
 import ./lengths { meters }
 import ./survey { Survey }
 
@@ -24,6 +24,23 @@ pub fn App.new(take book: Book) -> App {
 pub fn App.select(edit self, row: Size) { @selected = row }
 
 pub fn App.open(edit self, take form: Form) { @dialog = Dialog { form } }
+
+pub fn App.add_reading(edit self, sight: Sight) {
+  @open(:reading(ReadingForm { row: @survey.book.readings.size, is_new: true, sight }))
+}
+
+pub fn App.insert_above_selected(edit self, sight: Sight) {
+  @open(:reading(ReadingForm { row: @selected, is_new: true, sight }))
+}
+
+pub fn App.edit_selected(edit self) {
+  reading = @survey.book.readings.get(@selected) else return
+  @open(:reading(ReadingForm.to_edit(@selected, reading)))
+}
+
+pub fn App.delete_selected(edit self) {
+  if not @survey.book.readings.is_empty() { @make_change(:remove(@selected)) }
+}
 
 // Makes the dialog's change and closes it, or else leaves it open with a complaint.
 pub fn App.submit(edit self) {
@@ -57,6 +74,12 @@ fn App.make_change(edit self, change: Change) {
 fn App.apply(edit self, change: Change) -> Change {
   var book = @survey.book
   undo = book.apply(change)
+  match change {
+    :insert(row, _) | :replace(row, _) => @selected = row
+    :remove(row) => @selected = if row > 0 and row == book.readings.size { row - 1 } else { row }
+    :set_known_height(_, _) | :set_tolerance(_) => {}
+  }
+
   @survey = Frozen.of(Survey.new(book))
   @notice = describe(change, undo)
   undo

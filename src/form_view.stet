@@ -1,8 +1,8 @@
 // The dialogs in which the book is filled in.
 import extra/term_ui as ui
 import ./app { App }
-import ./book { Book }
-import ./forms { Field, Form, KnownPointForm }
+import ./book { Book, Sight }
+import ./forms { Field, Form, KnownPointForm, ReadingForm }
 import ./lengths { meters }
 import ./styles
 
@@ -11,6 +11,7 @@ pub fn show(edit app: App) {
   ui.dialog("form", title, width: :fixed(60), () => {
     edit dialog = app.dialog else return
     is_done = match edit dialog.form {
+      :reading(form) => reading_fields(edit form, app.survey.book)
       :known_point(form) => known_point_fields(edit form, app.survey.book)
       :tolerance(typed) => input(:tolerance, edit typed, hint: "now {app.survey.book.tolerance}")
     }
@@ -28,9 +29,30 @@ pub fn show(edit app: App) {
 
 fn title_of(form: Form) -> Text {
   match form {
+    :reading(reading) if reading.is_new => "New {reading.sight}, row {reading.row + 1}"
+    :reading(reading) => "Change row {reading.row + 1}"
     :known_point(_) => "Known points"
     :tolerance(_) => "The team's tolerance"
   }
+}
+
+// Returns true at Enter in the last field.
+fn reading_fields(edit form: ReadingForm, book: Book) -> Bool {
+  var sight: Size = Int(form.sight)
+  ui.tabs("sight", Sight.all.map(each => each.name), edit sight)
+  form.sight = Sight.all[sight]
+
+  ui.autofocus(Field.point.name)
+  if input(:point, edit form.point, hint: form.suggested_point(book) else "") {
+    ui.focus(Field.staff.name)
+  }
+
+  if input(:staff, edit form.staff, hint: "") { ui.focus(Field.distance.name) }
+  is_entered = input(:distance, edit form.distance, hint: "along a channel, if it's on the bed")
+  if forms.is_blank(form.distance) { return is_entered }
+
+  if is_entered { ui.focus(Field.channel.name) }
+  input(:channel, edit form.channel, hint: form.suggested_channel(book) else "")
 }
 
 // Returns true at Enter in the last field.

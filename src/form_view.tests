@@ -1,7 +1,11 @@
 import ./book { Book }
-import ./samples { book_of, channel_circuit }
+import ./samples { back, book_of, channel_circuit, fore, inter }
 import ./screens
 
+const up = "\x1b[A"
+const right = "\x1b[C"
+const shift_tab = "\x1b[Z"
+const clear = "\x15"
 const escape = "\x1b"
 
 test "a known point is added, changed and removed, and each step can be undone" {
@@ -38,4 +42,56 @@ test "a new tolerance or known height judges every circuit again" {
   expect screen.press("t6\r").contains("OUTSIDE TOLERANCE")
   expect screen.press("t7\r").contains("Closing error +7 mm, spread")
   expect screen.press("kBM1\r30\r").contains("30.007    30.000")
+}
+
+test "a circuit is typed in, and Enter accepts the suggested point and channel" {
+  var screen = screens.open(book_of([]))
+  _ = screen.press("bBM1\r1.5\r\r" + "iBed\r2.1\r0\rEast\r" + "fT1\r.9\r\r" + "b\r1.2\r\r")
+  _ = screen.press("iBed\r2.5\r42.5\r\r" + "fT2\r1.7\r\r" + "b\r1.4\r\r" + "fBM1\r1.493\r\r")
+  expect screen.app.survey.book == book_of(channel_circuit(7)) and screen.app.selected == 7
+}
+
+test "an empty book says how to start, and has nothing to edit or delete" {
+  var screen = screens.open(Book {})
+  expect screen.press("ed").contains("Press k") and screen.app.dialog is none
+  expect screen.press("kBM1\r20\r").contains("Press b")
+  _ = screen.press("b\r1.5\r\r")
+  expect screen.app.survey.book.readings == [back("BM1", 1500)]
+}
+
+test "a reading without its decimal point, or a distance without a channel, is refused" {
+  var screen = screens.open(book_of([]))
+  expect screen.press("iA\r1250\r\r").contains("Reading needs a decimal point")
+  expect screen.press("{clear}1.250\r5\r\r").contains("Channel can't be blank.")
+  expect screen.app.survey.book.readings.is_empty()
+}
+
+test "a small letter adds at the end, and a capital inserts above the selected row" {
+  var screen = screens.open(book_of([back("BM1", 1500), fore("T1", 900)]))
+  _ = screen.press("IA\r2.0\r\r{up}b\r1.0\r\r")
+  expect screen.app.survey.book.readings
+    == [back("BM1", 1500), inter("A", 2000), fore("T1", 900), back("T1", 1000)]
+}
+
+test "a reading's value and its kind of sight can be corrected" {
+  var screen = screens.open(book_of([back("BM1", 1500), inter("BM1", 1053)]))
+  expect screen.press("e{shift_tab}{right}\t\r{clear}1.503\r\r").contains("Closing error -3 mm")
+  expect screen.app.survey.book.readings[1] == fore("BM1", 1503)
+}
+
+test "a row that's opened and entered again is as it was" {
+  book = book_of(channel_circuit(7))
+  var screen = screens.open(book)
+  _ = screen.press(up.repeat(each(0..8)) + "e\r\r\r\r")
+  expect screen.app.dialog is none and screen.app.survey.book == book
+}
+
+test "a deleted row comes back with u" {
+  book = book_of(channel_circuit(7))
+  var screen = screens.open(book)
+  expect screen.press("d").contains("Row 8 deleted") and screen.app.selected == 6
+  _ = screen.press("{up}{up}d")
+  expect screen.app.survey.book.readings == book.readings[..4] + book.readings[5..7]
+  _ = screen.press("uu")
+  expect screen.app.survey.book == book and screen.app.selected == 7
 }

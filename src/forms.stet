@@ -1,10 +1,13 @@
 // What's being typed into a dialog, and how it becomes a change to the book.
 import unicode
-import ./book { Book, Change, Name }
+import ./book { Book, Change, Name, Reading, Sight, Station }
 import ./lengths { Mistake }
 
 pub table Field | title: Str  | unit: Str {
   point         | "Point"     | ""
+  staff         | "Reading"   | "m"
+  distance      | "Distance"  | "m"
+  channel       | "Channel"   | ""
   height        | "Height"    | "m"
   tolerance     | "Tolerance" | "mm"
 }
@@ -13,13 +16,67 @@ pub data Complaint { field: Field, message: Text }
 
 pub data KnownPointForm { point: Text = "", height: Text = "" }
 
-pub type Form = known_point(KnownPointForm) | tolerance(Text)
+pub data ReadingForm {
+  row: Size,
+  is_new: Bool,
+  sight: Sight,
+  point: Text = "",
+  staff: Text = "",
+  distance: Text = "",  // blank unless the point is on a channel's bed
+  channel: Text = "",
+}
+
+pub fn ReadingForm.to_edit(row: Size, reading: Reading) -> ReadingForm {
+  var form = ReadingForm {
+    row,
+    is_new: false,
+    sight: reading.sight,
+    point: reading.point,
+    staff: lengths.meters(reading.staff),
+  }
+
+  if reading.station is some(station) {
+    form.distance = lengths.short_meters(station.distance)
+    form.channel = station.channel
+  }
+
+  form
+}
+
+pub type Form = reading(ReadingForm) | known_point(KnownPointForm) | tolerance(Text)
 
 pub fn Form.to_change(self, book: Book) -> Change {
   match self {
+    :reading(form) => form.to_change(book)
     :known_point(form) => form.to_change(book)
     :tolerance(typed) => :set_tolerance(parse(:tolerance, typed, lengths.parse_tolerance))
   }
+}
+
+fn ReadingForm.to_change(self, book: Book) -> Change {
+  point = parse_name(:point, @point, @suggested_point(book))
+  staff = parse(:staff, @staff, lengths.parse_staff_reading)
+  var reading = Reading { sight: @sight, point, staff }
+  if not is_blank(@distance) {
+    distance = parse(:distance, @distance, lengths.parse_meters)
+    reading.station = Station {
+      channel: parse_name(:channel, @channel, @suggested_channel(book)),
+      distance,
+    }
+  }
+
+  if @is_new { :insert(@row, reading) } else { :replace(@row, reading) }
+}
+
+// A backsight is nearly always on the last foresight's point, or else on the only known one.
+pub fn ReadingForm.suggested_point(self, book: Book) -> Name? {
+  if @sight is not :backsight { return none }
+  if book.readings.get(@row - 1) is some(above) and above.sight is :foresight { return above.point }
+  if book.known_heights.size == 1 { book.known_heights.keys()[0] } else { none }
+}
+
+pub fn ReadingForm.suggested_channel(self, book: Book) -> Name? {
+  book.readings[..@row].last_where(reading => reading.station is not none)?.station?.channel
 }
 
 // A blank height removes a point that's known.
@@ -31,8 +88,8 @@ fn KnownPointForm.to_change(self, book: Book) -> Change {
 
 pub fn is_blank(typed: Str) -> Bool { unicode.trim(typed).is_empty() }
 
-fn parse_name(field: Field, typed: Str) -> Name {
-  Name.of(copy unicode.trim(typed)) else fail missing(field)
+fn parse_name(field: Field, typed: Str, suggestion: Name? = none) -> Name {
+  Name.of(copy unicode.trim(typed)) else suggestion else fail missing(field)
 }
 
 fn parse<T: Plain>(field: Field, typed: Str, parser: fn(Str) -> T fails Mistake) -> T {

@@ -1,6 +1,7 @@
 // What the screen shows, and what each key does.
 import extra/term_ui as ui
 import ./app { App }
+import ./book { Sight }
 import ./form_view
 import ./forms { KnownPointForm }
 import ./styles
@@ -18,6 +19,7 @@ pub fn show(edit app: App) {
 
   heading(app.survey)
   ui.panel("Readings, in meters", height: :fill, () => {
+    if app.survey.book.readings.is_empty() { return ui.text(first_steps(app.survey)) }
     app.select(table_view.show(app.survey, app.selected))
   })
 
@@ -27,11 +29,33 @@ pub fn show(edit app: App) {
   form_view.show(edit app)
 }
 
+table keys_for(sight: Sight) -> (Char, Char, Str) {
+  :backsight    => ('b', 'B', "back")
+  :intermediate => ('i', 'I', "inter")
+  :foresight    => ('f', 'F', "fore")
+}
+
 fn keys(edit app: App) {
+  for sight in Sight.all {
+    (small, capital, help) = keys_for(sight)
+    if ui.is_pressed(:char(small), help: help) { app.add_reading(sight) }
+    if ui.is_pressed(:char(capital)) { app.insert_above_selected(sight) }
+  }
+
+  if ui.is_pressed(:char('e'), help: "edit") { app.edit_selected() }
+  if ui.is_pressed(:char('d'), help: "delete") { app.delete_selected() }
   if ui.is_pressed(:char('k'), help: "known") { app.open(:known_point(KnownPointForm {})) }
   if ui.is_pressed(:char('t'), help: "tolerance") { app.open(:tolerance("")) }
   if ui.is_pressed(:char('u'), help: "undo") { app.undo() }
   if ui.is_pressed(:char('q'), help: "quit") { ui.quit() }
+}
+
+fn first_steps(survey: Survey) -> Str {
+  if survey.book.known_heights.is_empty() {
+    "Press k to enter a point whose height is known."
+  } else {
+    "Press b to enter a backsight: the staff reading on a known point."
+  }
 }
 
 fn heading(survey: Survey) {
