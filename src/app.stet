@@ -6,12 +6,15 @@ import ./survey { Survey }
 
 pub data Dialog { form: Form, complaint: Complaint? = none }
 
+pub type SaveState = saved | pending | failed(reason: Text)
+
 // This is copied at every key, so the parts that grow are Frozen.
 pub type App {
   pub readonly survey: Frozen<Survey>,
   pub readonly selected: Size,
   pub dialog: Dialog? = none,
   pub notice: Text = "",  // what the last key did
+  pub save_state: SaveState = :saved,
   undos: Frozen<List<Change>>,
 }
 
@@ -81,6 +84,7 @@ fn App.apply(edit self, change: Change) -> Change {
   }
 
   @survey = Frozen.of(Survey.new(book))
+  if @save_state is :saved { @save_state = :pending }
   @notice = describe(change, undo)
   undo
 }

@@ -1,13 +1,15 @@
 // levelbook FILE
 //
-// Opens the level book in FILE on the terminal, until the user quits.
+// Opens the level book in FILE on the terminal, until the user quits, and saves it as it changes.
 import cli
 import io
+import json
 import screen_io { ScreenIo }
+import system
 import terminal
 import extra/term_ui as ui
 import ./app { App }
-import ./book_file
+import ./book_file { BookFile }
 import ./view
 
 // Turns staff readings into heights, checks that each circuit closes and shows a channel's slope.
@@ -18,12 +20,38 @@ Options is cli.Cli { file as "FILE" }
 
 // How long the program has to finish after a signal such as SIGTERM.
 const time_to_stop = 5s
+const save_delay = 200ms
+const retry_delay = 3s
+
+type State { app: App, file: BookFile }
+
+fn save_changes(path: Path, edit state: State) {
+  if state.app.save_state is :saved { return }
+  state.file.save(path, state.app.survey.book) catch e {
+    state.app.save_state = :failed("{e}")
+    return
+  }
+
+  state.app.save_state = :saved
+}
+
+// A full disk doesn't stop the survey. The screen says so, and the save is tried again.
+fn autosave(path: Path, edit state: State) {
+  is_due = match state.app.save_state {
+    :saved => false
+    :pending => ui.every("save", save_delay)
+    :failed(_) => ui.every("retry", retry_delay)
+  }
+
+  if is_due { save_changes(path, edit state) }
+}
 
 // Takes over the terminal, runs the view until it ends, and then puts the terminal back.
-fn run_on_screen(edit app: App) -> ui.Ending {
+fn run_on_screen(path: Path, edit state: State) -> ui.Ending {
   (ending, received) = terminal.full_screen(time_to_stop, screen => with ScreenIo = screen.io() {
-    ui.run(edit app, (edit draft, edit provider) => with ui.View = edit provider {
-      view.show(edit draft)
+    ui.run(edit state, (edit draft, edit provider) => with ui.View = edit provider {
+      view.show(edit draft.app)
+      autosave(path, edit draft)
     })
   })
 
@@ -32,19 +60,32 @@ fn run_on_screen(edit app: App) -> ui.Ending {
   ending
 }
 
+table exit_code_for(ending: ui.Ending) -> u8 {
+  :quit        => 0
+  :interrupted => 130  // as a shell reports Ctrl-C
+}
+
 fn main() -> u8 {
   options = cli.read<Options>("levelbook") catch e { return cli.report(e) }
-  (_, book) = book_file.open(options.file.path()) catch e {
+  path = options.file.path()
+  (file, book) = book_file.open(path) catch e {
     return io.report(1, "levelbook: can't open the book: {e}")
   }
 
-  var app = App.new(book)
-  ending = run_on_screen(edit app) catch e {
-    return io.report(1, "levelbook: can't use the terminal: {e}")
+  var state = State { app: App.new(book), file }
+  exit_code = exit_code_for(run_on_screen(path, edit state)) catch e {
+    io.report(1, "levelbook: can't use the terminal: {e}")
   }
 
-  match ending {
-    :quit => 0
-    :interrupted => 130  // as a shell reports Ctrl-C
+  // However it ended, the readings are either in the file or in front of the user.
+  save_changes(path, edit state)
+  if state.app.save_state is :failed(reason) {
+    Console.print(json.encode(state.app.survey.book))
+    return io.report(
+      1,
+      "levelbook: the book isn't saved, so it's printed above: {system.unquoted_line(reason)}",
+    )
   }
+
+  exit_code
 }

@@ -2,6 +2,7 @@
 import sockets { FakeSignals }
 import system { FakeDisk, FakeEnv, FakeLog, FakeStdin, FakeStdout }
 import unix { FakeTerminal }
+import ./book { Book }
 
 with Env = FakeEnv { vars: Map(), arguments: ["book.json"] },
   Fs, Disk, FileInfo, FileControl = FakeDisk.new(),
@@ -42,4 +43,25 @@ test "a file that isn't a book is left alone" {
   Fs.files["book.json"] = copy "shopping list".bytes
   expect main() == 1 and Fs.files["book.json"] == "shopping list"
   expect Log.lines.any(line => line.contains("can't open the book"))
+}
+
+test "the last change is saved, however soon and however the program ends" {
+  run_as_written()
+  Stdin.after(1s, "kBM1\r20\r")
+  match each("q", "\x03", "hang up") {
+    "hang up" => Signals.after(1010ms, :hup)
+    key => Stdin.after(1010ms, key)
+  }
+
+  _ = main()
+  expect book_file.open("book.json").1.known_heights.get("BM1") == 20_000
+}
+
+test "a book that can't be saved is printed at the end" {
+  run_as_written()
+  Fs.free_bytes = 0
+  Stdin.after(1s, "t7\r")
+  Stdin.after(2s, "q")
+  expect main() == 1 and Stdout.out.contains("NOT SAVED")
+  expect Stdout.out.contains(json.encode(Book { tolerance: 7 }))
 }

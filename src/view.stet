@@ -23,6 +23,7 @@ pub fn show(edit app: App) {
     app.select(table_view.show(app.survey, app.selected))
   })
 
+  if app.save_state is :failed(reason) { ui.text("NOT SAVED: {reason}", style: styles.alarm) }
   ui.label(app.notice)
   keys(edit app)
   ui.key_help()
