@@ -1,5 +1,6 @@
 // The state of the interface, and what the user can do to it.
-import ./book { Book, Change, Sight }
+import ./book { Book, Change, Name, Sight }
+import ./channel
 import ./forms { Complaint, Form, ReadingForm }
 import ./lengths { meters }
 import ./survey { Survey }
@@ -25,6 +26,24 @@ pub fn App.new(take book: Book) -> App {
 }
 
 pub fn App.select(edit self, row: Size) { @selected = row }
+
+// The selected reading's channel, or else that of the nearest reading above that has one, or else
+// the first.
+pub fn App.shown_channel(self) -> Name? {
+  readings = @survey.book.readings
+  nearest = readings.first_items(@selected + 1).last_where(reading => reading.station is not none)
+    else readings.first_where(reading => reading.station is not none)
+  nearest?.station?.channel
+}
+
+pub fn App.select_next_channel(edit self) {
+  shown = @shown_channel() else return
+  names = channel.names(@survey.book)
+  at = names.find(shown) else panic("the channel that's shown is in the book")
+  next = names[(at + 1) % names.size]
+  @selected = @survey.book.readings.find_where(reading => reading.station?.channel == next)
+    else panic("every channel has a reading")
+}
 
 pub fn App.open(edit self, take form: Form) { @dialog = Dialog { form } }
 

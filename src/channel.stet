@@ -111,6 +111,16 @@ fn least_fall(points: [BedPoint], from: Millimeters, to: Millimeters) -> Fall {
   Fall { from, to, drop: top.height - bottom.height }
 }
 
+// The highest point, if it stands clearly above the upper end. Water from there couldn't have
+// passed it.
+pub fn crest(points: [BedPoint], fall: Fall, tolerance: Tolerance) -> BedPoint? {
+  trusted = points.filter(point => point.is_corrected)
+  highest = try trusted.max_by(point => point.height)
+  upper_end = try trusted.filter(point => point.distance == fall.from).max_by(point => point.height)
+  rise = highest.height - upper_end.height
+  if rise >= tolerance and rise > 0 { highest } else { none }
+}
+
 spec fn are_ends(points: [BedPoint], one: Int, other: Int) -> Bool {
   one != other
     and (any point in points { point.is_corrected and point.distance == one })

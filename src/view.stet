@@ -4,9 +4,14 @@ import ./app { App }
 import ./book { Sight }
 import ./form_view
 import ./forms { KnownPointForm }
+import ./profile_view
 import ./styles
 import ./survey { Survey }
 import ./table_view
+
+// A narrower screen has the profile below the table, and not beside it.
+const wide_screen = 116
+const table_width = 78
 
 // This runs again after every key or timer, so change the state only inside a handler, such as
 // `if ui.is_pressed(…)` or `if ui.every(…)`.
@@ -18,16 +23,47 @@ pub fn show(edit app: App) {
   })
 
   heading(app.survey)
-  ui.panel("Readings, in meters", height: :fill, () => {
-    if app.survey.book.readings.is_empty() { return ui.text(first_steps(app.survey)) }
-    app.select(table_view.show(app.survey, app.selected))
-  })
+  ui.with_size((columns, _) => table_and_profile(edit app, columns))
 
   if app.save_state is :failed(reason) { ui.text("NOT SAVED: {reason}", style: styles.alarm) }
   ui.label(app.notice)
   keys(edit app)
   ui.key_help()
   form_view.show(edit app)
+}
+
+fn table_and_profile(edit app: App, columns: Size) {
+  if columns >= wide_screen {
+    ui.row(height: :fill, () => {
+      readings(edit app, width: :fixed(table_width))
+      profile(app, height: :fill)
+    })
+  } else {
+    readings(edit app, width: :fill)
+    profile(app, height: :percent(45))
+  }
+}
+
+fn readings(edit app: App, width: ui.Length) {
+  ui.panel("Readings, in meters", width: width, height: :fill, () => {
+    if app.survey.book.readings.is_empty() { return ui.text(first_steps(app.survey)) }
+    app.select(table_view.show(app.survey, app.selected))
+  })
+}
+
+fn profile(app: App, height: ui.Length) {
+  if app.shown_channel() is some(name) {
+    return profile_view.show(app.survey, name, app.selected, height)
+  }
+
+  ui.panel(
+    "Channel",
+    width: :fill,
+    () => ui.text(
+      "Give readings a distance along a channel, and its profile appears here.",
+      style: styles.muted,
+    ),
+  )
 }
 
 table keys_for(sight: Sight) -> (Char, Char, Str) {
@@ -47,6 +83,7 @@ fn keys(edit app: App) {
   if ui.is_pressed(:char('d'), help: "delete") { app.delete_selected() }
   if ui.is_pressed(:char('k'), help: "known") { app.open(:known_point(KnownPointForm {})) }
   if ui.is_pressed(:char('t'), help: "tolerance") { app.open(:tolerance("")) }
+  if ui.is_pressed(:char('c'), help: "channel") { app.select_next_channel() }
   if ui.is_pressed(:char('u'), help: "undo") { app.undo() }
   if ui.is_pressed(:char('q'), help: "quit") { ui.quit() }
 }

@@ -1,0 +1,50 @@
+import ./book { Book, Reading }
+import ./samples { back, book_of, channel_circuit, fore, on_bed }
+import ./screens { text_of }
+
+// One position that closes exactly. Each pair is a distance in meters and a depth in millimeters.
+fn east_bed(depths: [(Int, Int)]) -> Book {
+  bed = depths.map(((distance, depth)) => on_bed("East", 1000 * distance, 2000 + depth))
+  book_of([back("BM1", 1500)] + bed + [fore("BM1", 1500)])
+}
+
+test "the panel says which way the channel drains, and how steeply" {
+  expect text_of(book_of(channel_circuit(7)))
+    .contains("Drains → from 0 m to 42.5 m, falling 103 mm (1 in 413).")
+  expect text_of(east_bed([(0, 500), (2, 0)]))
+    .contains("Drains ← from 2 m to 0 m, falling 500 mm (25%).")
+}
+
+test "it gives no direction for a difference under the tolerance" {
+  screen = text_of(east_bed([(0, 0), (50, 9)]))
+  expect screen.contains("the ends differ by 9 mm, under the 10 mm tolerance")
+  expect not screen.contains("Drains")
+  expect text_of(east_bed([(0, 0), (50, 0)])).contains("neither end is clearly lower")
+}
+
+test "a flagged circuit's points are drawn hollow, and give no direction" {
+  screen = text_of(book_of(channel_circuit(11)))
+  expect screen.contains("No flow direction") and screen.contains("○ 2 heights not corrected")
+  expect not screen.contains("●")
+}
+
+test "it warns of a crest that's above the upper end by the tolerance" {
+  expect text_of(east_bed([(0, 0), (20, -10), (50, 90)])).contains("But at 20 m the bed is above")
+  expect not text_of(east_bed([(0, 0), (20, -9), (50, 90)])).contains("But at")
+}
+
+test "the profile follows the selection, and c goes on to the next channel" {
+  west: List<Reading> = [back("BM2", 1000), on_bed("West", 0, 1200)]
+  var screen = screens.open(book_of(channel_circuit(0) + west))
+  expect screen.press("").contains("Channel West")
+  expect screen.press("\x1b[A").contains("Channel East")
+  expect screen.press("c").contains("Channel West") and screen.app.selected == 9
+  expect screen.press("c").contains("Channel East") and screen.app.selected == 1
+  expect screen.press("\x1b[H").contains("Channel East")
+}
+
+test "the profile is beside the table on a wide screen, and below it on a narrow one" {
+  columns = each(80, 120)
+  titles = text_of(book_of(channel_circuit(0)), (columns, 24)).lines()[1]
+  expect titles.contains("Channel East") == (columns == 120)
+}
