@@ -14,6 +14,7 @@ pub type App {
   pub readonly survey: Frozen<Survey>,
   pub readonly selected: Size,
   pub dialog: Dialog? = none,
+  pub shows_help: Bool = false,
   pub notice: Text = "",  // what the last key did
   pub save_state: SaveState = :saved,
   undos: Frozen<List<Change>>,

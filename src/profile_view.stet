@@ -11,7 +11,7 @@ pub fn show(survey: Survey, name: Name, selected_row: Size, height: ui.Length) {
   tolerance = survey.book.tolerance
   points = channel.bed(survey.book, survey.lines, name)
   flow = channel.flow(points, tolerance)
-  ui.panel("Channel {name}", width: :fill, height: height, () => {
+  ui.panel("Channel {name} (c for the next)", width: :fill, height: height, () => {
     ui.text(
       verdict(flow, tolerance),
       style: if flow is :drains(_) { styles.strong } else { styles.plain },

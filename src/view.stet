@@ -4,6 +4,7 @@ import ./app { App }
 import ./book { Sight }
 import ./form_view
 import ./forms { KnownPointForm }
+import ./help_view
 import ./profile_view
 import ./styles
 import ./survey { Survey }
@@ -30,6 +31,7 @@ pub fn show(edit app: App) {
   keys(edit app)
   ui.key_help()
   form_view.show(edit app)
+  if app.shows_help { app.shows_help = help_view.show() }
 }
 
 fn table_and_profile(edit app: App, columns: Size) {
@@ -82,15 +84,16 @@ fn keys(edit app: App) {
   if ui.is_pressed(:char('e'), help: "edit") { app.edit_selected() }
   if ui.is_pressed(:char('d'), help: "delete") { app.delete_selected() }
   if ui.is_pressed(:char('k'), help: "known") { app.open(:known_point(KnownPointForm {})) }
-  if ui.is_pressed(:char('t'), help: "tolerance") { app.open(:tolerance("")) }
-  if ui.is_pressed(:char('c'), help: "channel") { app.select_next_channel() }
+  if ui.is_pressed(:char('t')) { app.open(:tolerance("")) }
+  if ui.is_pressed(:char('c')) { app.select_next_channel() }
   if ui.is_pressed(:char('u'), help: "undo") { app.undo() }
+  if ui.is_pressed(:char('?'), help: "more") { app.shows_help = true }
   if ui.is_pressed(:char('q'), help: "quit") { ui.quit() }
 }
 
 fn first_steps(survey: Survey) -> Str {
   if survey.book.known_heights.is_empty() {
-    "Press k to enter a point whose height is known."
+    "Press k to enter a point whose height is known, and t to set the tolerance."
   } else {
     "Press b to enter a backsight: the staff reading on a known point."
   }

@@ -13,3 +13,12 @@ test "a long book opens at its end, and scrolls" {
   expect screen.press("").contains("80 BM1") and screen.app.selected == 79
   expect screen.press(home).contains(" 1 BM1") and screen.app.selected == 0
 }
+
+test "the keys fit on one line, and ? explains the rest" {
+  var screen = screens.open(book_of([]))
+  expect screen.press("").lines().last()
+    == "b back  i inter  f fore  e edit  d delete  k known  u undo  ? more  q quit"
+  help = screen.press("?")
+  expect help.contains("Backsight: the first reading") and help.contains("Esc close")
+  expect not screen.press("\x1b").contains("Esc close")
+}
