@@ -1,4 +1,4 @@
-import ./samples { book_of, channel_circuit }
+import ./samples { back, book_of, channel_circuit }
 import ./screens { text_of }
 
 const home = "\x1b[H"
@@ -21,4 +21,52 @@ test "the keys fit on one line, and ? explains the rest" {
   help = screen.press("?")
   expect help.contains("Backsight: the first reading") and help.contains("Esc close")
   expect not screen.press("\x1b").contains("Esc close")
+}
+
+// Whole entries as well as single keys, since random letters seldom fill in a dialog.
+table Step      | keys: Str {
+  back_on_known | "bBM1\r1.5\r\r"
+  back_on_last  | "b\r1.5\r\r"
+  near_bed      | "iA\r2.0\r0\rEast\r"
+  far_bed       | "IB\r2.4\r30\rEast\r"
+  other_bed     | "iC\r-1000000.0\r1000000\rWest\r"
+  turn          | "fT1\r1.5\r\r"
+  close         | "fBM1\r1.504\r\r"
+  forget_known  | "kBM1\r\r"
+  set_known     | "kBM1\r20\r"
+  tighten       | "t0\r"
+  change        | "e"
+  delete        | "d"
+  undo          | "u"
+  next_channel  | "c"
+  help          | "?"
+  up            | "\x1b[A"
+  down          | "\x1b[B"
+  right         | "\x1b[C"
+  tab           | "\t"
+  enter         | "\r"
+  escape        | "\x1b"
+}
+
+test "whatever is pressed, on any screen, a row is selected and it can all be undone" (
+  steps: List<Step>,
+  columns: u8,
+  rows: u8,
+) {
+  set_time_limit(120s)
+  book = book_of(channel_circuit(7))
+  var screen = screens.open(book, (1 + Int(columns), 1 + rows % 40))
+  for step in steps {
+    _ = screen.press(step.keys)
+    expect screen.app.selected < max(screen.app.survey.book.readings.size, 1)
+  }
+
+  while screen.app.notice != "There's nothing to undo." { screen.app.undo() }
+  expect screen.app.survey.book == book
+}
+
+test "a name may be in Khmer, and can't send commands to the terminal" {
+  var screen = screens.open(book_of([back("\x1b[2J", 1500)]))
+  text = screen.press("kប្រឡាយ\r20\r")
+  expect screen.app.survey.book.known_heights.has("ប្រឡាយ") and not text.has('\x1b')
 }
