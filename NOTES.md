@@ -20,3 +20,27 @@
    is never said to run uphill or along a level bed.
 5. No reading that I've entered is lost or changed behind my back. I can undo a slip, and I'm told
    if the book couldn't be saved.
+
+## Other rules
+- The closing error is the measured height less the known one. An error of exactly the tolerance is
+  adjusted, and a fall of exactly the tolerance has a direction.
+- A circuit starts at every backsight on a known point, and closes at a foresight on any known
+  point. An intermediate sight on one closes nothing.
+- A corrected point doesn't become a known one by itself. To start a circuit there, enter it with `k`.
+- A row that's out of order is kept, and says what's wrong. It leaves its circuit open, and there
+  are no heights until the next backsight on a known point.
+- Names are matched exactly, with their case, once the spaces around them are dropped.
+- A staff reading needs a decimal point, so that 1250 isn't taken for meters. It may be negative, for
+  a staff that's held upside down. A length that's finer than a millimeter, or beyond 1,000 km, is
+  refused.
+- A channel's ends are its least and greatest distances that have a corrected height. If an end was
+  read more than once, the fall is that of the pair of readings that falls least.
+- If the bed between the ends is above the upper one by the tolerance or more, the direction comes
+  with a warning.
+- The profile is that of the selected row's channel, or else the nearest one above. It's drawn at
+  least five tolerances tall, so that noise doesn't look like a slope.
+- Undo goes back as far as the start of this run.
+- A file that isn't a valid book is refused and left alone. One that another program has changed
+  since it was opened isn't saved over.
+- While a save is failing, the screen says NOT SAVED and it's tried again every 3 seconds. If it
+  still fails at the end, the book is printed as JSON and the exit code is 1.

@@ -1,7 +1,6 @@
 // Types into the built program, PROGRAM, on a terminal of its own, and checks what it draws.
-//
-// Keep this to starting, a key or two and quitting. Test whole screens with a ui.Session.
 import exec
+import io
 import net
 import settings
 import tasks
@@ -10,12 +9,13 @@ import extra/tui
 // Plays the program's output on `screen`, which is a terminal emulator, until that shows `text`.
 fn wait_for(terminal: net.Conn, edit screen: tui.Pane, text: Str) {
   while not screen.frame(0).text().contains(text) {
-    output = tasks.limit_waits(10s, () => terminal.next()) catch _ { none }
+    output = tasks.limit_waits(30s, () => terminal.next()) catch _ { none }
     _ = screen.push(output else panic("it didn't show {text}, but {screen.frame(0).text()}"))
   }
 }
 
-fn main() {
+// Opens the book, types each group of keys and waits for its text, and then quits.
+fn session(book: Str, steps: [(Str, Str)]) {
   program = settings.program("PROGRAM") else panic("PROGRAM isn't set")
   options = exec.Start {
     input: :terminal,
@@ -25,13 +25,53 @@ fn main() {
     input_permit: exec.any_input(),
   }
 
-  :started(child) = exec.start("{program} book.json", options) else panic("it didn't start")
+  :started(child) =
+    exec.start("{program} {exec.any_argument(book)}", options) else panic("it didn't start")
   terminal = Exec.stream(child, :input) else panic("it has no terminal")
   var screen = tui.Pane.new(80, 24, 0)
   wait_for(terminal, edit screen, "Level book")
+  for (keys, expected) in steps {
+    terminal.add(keys.bytes)
+    wait_for(terminal, edit screen, expected)
+  }
+
   terminal.add("q".bytes)
 
   // Read to the end, since it can't end while the terminal's buffer is full.
-  while tasks.limit_waits(10s, () => terminal.next()) is not none {}
+  while tasks.limit_waits(30s, () => terminal.next()) is not none {}
   if not exec.wait_for_end(child) is :exited(0) { panic("it didn't end cleanly") }
+}
+
+// One open circuit of 100,000 readings, far more than a season's, down a bed that falls 1 mm a
+// meter.
+fn large_book() -> Text {
+  var readings = List<Text>(), point = "BM1"
+  for meter in 1..=50_000 {
+    readings.push(`{"sight":"backsight","staff_mm":1500,"point":"` + point + `"}`)
+    point = "T{meter}"
+    station = `{"channel":"Long","distance_mm":` + "{1000 * meter}" + `}`
+    readings.push(
+      `{"sight":"foresight","staff_mm":1501,"point":"` + point + `","station":` + station + `}`
+    )
+  }
+
+  `{"known_heights_mm":{"BM1":80000},"readings":[` + readings.join(",") + `]}`
+}
+
+fn main() {
+  // This is the example in README.md.
+  session("new.json", [
+    ("kBM1\r20\r", "Known: BM1 20.000"),
+    ("bBM1\r1.500\r\r", "21.500"),
+    ("iA\r2.100\r0\rEast\r", "19.400"),
+    ("iB\r2.200\r40\r\r", "2 heights not corrected"),
+    ("fBM1\r1.497\r\r", "from 0 m to 40 m, falling 100 mm (1 in 400)"),
+  ])
+  session("new.json", [("", "Closing error +3 mm"), ("t2\r", "OUTSIDE TOLERANCE")])
+
+  io.save("large.json", large_book())
+  session("large.json", [
+    ("kT50000\r30.007\r", "Closing error -7 mm, spread over 50,000 positions"),
+  ])
+  session("large.json", [("", "from 1 m to 50000 m, falling 49992 mm")])
 }
