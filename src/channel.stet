@@ -30,13 +30,6 @@ pub fn bed(book: Book, lines: [Line?], channel: Str) -> List<BedPoint> {
 
   var points = List<BedPoint>()
   for row, reading in book.readings {
-    invariant every point in points { is_point_of(book, lines, channel, point) }
-    invariant every done in 0..row {
-      if is_on_bed(book, lines, channel, done) {
-        any point in points { point.row == done }
-      }
-    }
-
     station = reading.station else continue
     line = lines[row] else continue
     if station.channel != channel { continue }

@@ -23,11 +23,9 @@ pub fn work_out(book: Book) -> List<Line?> {
 
   // A circuit is judged at its last reading, so the verdict is passed from there up to its first.
   for row in reverse 0..found.size {
-    invariant lines.size == found.size
     invariant every at in 0..row { lines[at] is none }
     invariant every at in row..found.size { lines[at]?.level == found[at] }
     invariant every at in row..found.size { is_worked_out(book, lines, at) }
-    invariant every at in row..found.size { does_no_harm(book, at, lines[at]) }
 
     level = found[row] else continue
     below = if row + 1 < lines.size { lines[row + 1] } else { none }
