@@ -82,6 +82,20 @@ pub fn flow(points: [BedPoint], tolerance: Tolerance) -> Flow {
     }
   }
 
+  // With a direction or without, the fall is that of the pair of readings that falls least.
+  claim if result is :drains(fall) | :too_level(fall) {
+    are_ends(points, fall.from, fall.to)
+      and falls_by(points, fall.from, fall.to, fall.drop)
+      and not falls_by(points, fall.from, fall.to, fall.drop + 1)
+  }
+
+  // A difference that has no direction is too small, and is no larger from the other end.
+  claim if result is :too_level(fall) {
+    fall.drop < max(tolerance, 1) and not falls_by(points, fall.to, fall.from, fall.drop + 1)
+  }
+
+  claim (result is :too_few_points) == not has_two_distances(points)
+
   trusted = points.filter(point => point.is_corrected)
   first = trusted.min_by(point => point.distance) else return :too_few_points
   last = trusted.max_by(point => point.distance) else return :too_few_points
@@ -112,6 +126,14 @@ pub fn crest(points: [BedPoint], fall: Fall, tolerance: Tolerance) -> BedPoint? 
   upper_end = try trusted.filter(point => point.distance == fall.from).max_by(point => point.height)
   rise = highest.height - upper_end.height
   if rise >= tolerance and rise > 0 { highest } else { none }
+}
+
+spec fn has_two_distances(points: [BedPoint]) -> Bool {
+  any one in points {
+    any other in points {
+      one.is_corrected and other.is_corrected and one.distance != other.distance
+    }
+  }
 }
 
 spec fn are_ends(points: [BedPoint], one: Int, other: Int) -> Bool {

@@ -24,6 +24,11 @@ test "a difference of exactly the tolerance has a direction, and a smaller one h
   expect flow_of([(0, 100), (100, each(91, 100, 109))]) is :too_level(_)
 }
 
+test "a difference that has no direction is measured from the higher end" {
+  expect flow_of([(0, 100), (100, 93)]) == :too_level(Fall { from: 0, to: 100, drop: 7 })
+  expect flow_of([(0, 93), (100, 100)]) == :too_level(Fall { from: 100, to: 0, drop: 7 })
+}
+
 test "a level bed has no direction, even with a tolerance of 0" {
   expect flow_of([(0, 100), (100, 100)], tolerance: 0) is :too_level(_)
 }
