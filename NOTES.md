@@ -36,7 +36,8 @@
 - A channel's ends are its least and greatest distances that have a corrected height. If an end was
   read more than once, the fall is that of the pair of readings that falls least.
 - If the bed between the ends is above the upper one by the tolerance or more, the direction comes
-  with a warning.
+  with a warning. Only corrected heights count, the upper end's highest reading is the one that's
+  used, and with a tolerance of 0 it takes 1 mm.
 - The profile is that of the selected row's channel, or else the nearest one above. It's drawn at
   least five tolerances tall, so that noise doesn't look like a slope.
 - Undo goes back as far as the start of this run.

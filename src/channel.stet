@@ -121,11 +121,32 @@ fn least_fall(points: [BedPoint], from: Millimeters, to: Millimeters) -> Fall {
 // The highest point, if it stands clearly above the upper end. Water from there couldn't have
 // passed it.
 pub fn crest(points: [BedPoint], fall: Fall, tolerance: Tolerance) -> BedPoint? {
+  proved require are_ends(points, fall.from, fall.to)
+  claim is_crest_of(points, fall, tolerance, result)
+
   trusted = points.filter(point => point.is_corrected)
   highest = try trusted.max_by(point => point.height)
   upper_end = try trusted.filter(point => point.distance == fall.from).max_by(point => point.height)
   rise = highest.height - upper_end.height
   if rise >= tolerance and rise > 0 { highest } else { none }
+}
+
+// There's a crest exactly when a corrected height stands above the upper end, and it's the highest.
+spec fn is_crest_of(points: [BedPoint], fall: Fall, tolerance: Int, found: BedPoint?) -> Bool {
+  top = found
+    else return every point in points { not stands_above(points, point, fall.from, tolerance) }
+
+  points.has(top) and stands_above(points, top, fall.from, tolerance) and every point in points {
+    if point.is_corrected { point.height <= top.height }
+  }
+}
+
+spec fn stands_above(points: [BedPoint], top: BedPoint, distance: Int, tolerance: Int) -> Bool {
+  top.is_corrected and every point in points {
+    if point.is_corrected and point.distance == distance {
+      top.height - point.height >= max(tolerance, 1)
+    }
+  }
 }
 
 spec fn has_two_distances(points: [BedPoint]) -> Bool {

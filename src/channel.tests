@@ -2,11 +2,18 @@ import ./book { Reading }
 import ./samples { back, book_of, fore, on_bed }
 
 // Each pair is a distance and a corrected height.
+fn corrected(pairs: [(Millimeters, Int)]) -> List<BedPoint> {
+  pairs.map(((distance, height)) => BedPoint { row: 0, distance, height, is_corrected: true })
+}
+
 fn flow_of(pairs: [(Millimeters, Int)], tolerance: Tolerance = 10) -> Flow {
-  flow(
-    pairs.map(((distance, height)) => BedPoint { row: 0, distance, height, is_corrected: true }),
-    tolerance,
-  )
+  flow(corrected(pairs), tolerance)
+}
+
+// The distance of the crest, on a bed that drains.
+fn crest_at(points: [BedPoint], tolerance: Tolerance = 10) -> Millimeters? {
+  :drains(fall) = flow(points, tolerance) else panic("the bed drains")
+  crest(points, fall, tolerance)?.distance
 }
 
 fn east_flow(readings: List<Reading>) -> Flow {
@@ -59,6 +66,28 @@ test "a circuit that's open or flagged gives no direction" {
   readings: List<Reading> = [back("BM1", 1500), on_bed("East", 0, 2000), on_bed("East", 9000, 2900)]
   expect east_flow(readings + [fore("BM1", 1500)]) is :drains(_)
   expect east_flow(readings + [fore(each("BM1", "T1"), 1511)]) == :too_few_points
+}
+
+test "the crest is the highest point, whichever way the bed drains" {
+  expect crest_at(corrected([(0, 100), (30, 110), (60, 120), (100, 50)])) == 60
+  expect crest_at(corrected([(0, 50), (30, 110), (60, 109), (100, 100)])) == 30
+  expect crest_at(corrected([(0, 50), (60, 109), (100, 100)])) is none
+}
+
+test "with a tolerance of 0, a crest still has to be above the upper end" {
+  expect crest_at(corrected([(0, 100), (50, 100), (100, 50)]), tolerance: 0) is none
+  expect crest_at(corrected([(0, 100), (50, 101), (100, 50)]), tolerance: 0) == 50
+}
+
+test "a crest has to stand above every reading of the upper end" {
+  expect crest_at(corrected([(0, 100), (0, 120), (50, 129), (100, 50)])) is none
+  expect crest_at(corrected([(0, 100), (0, 120), (50, 130), (100, 50)])) == 50
+}
+
+test "an uncorrected height neither makes a crest nor hides one" {
+  stray = BedPoint { row: 0, distance: each(0, 70), height: 900, is_corrected: false }
+  expect crest_at(corrected([(0, 100), (100, 50)]) + [stray]) is none
+  expect crest_at(corrected([(0, 100), (50, 110), (100, 50)]) + [stray]) == 50
 }
 
 test "each channel has its own points" {
