@@ -2,6 +2,7 @@
 import ./book { Book, Name }
 import ./lengths { Millimeters, Tolerance }
 import ./sheet { Line }
+import ./survey { Survey }
 
 pub data BedPoint { row: Size, distance: Millimeters, height: Int, is_corrected: Bool }
 
@@ -18,8 +19,49 @@ pub fn names(book: Book) -> List<Name> {
   Set.of(book.readings.filter_map(reading => reading.station?.channel)).keys()
 }
 
+pub data Profile { points: List<BedPoint>, flow: Flow, crest: BedPoint? }
+
+// The only way for other modules to get a flow, so that it's always by the book's own tolerance.
+pub fn profile(survey: Survey, name: Str) -> Profile {
+  claim result.points == bed(survey.book, survey.lines, name)
+  claim result.flow == flow(result.points, survey.book.tolerance)
+  claim if result.flow is :drains(fall) {
+    is_crest_of(result.points, fall, survey.book.tolerance, result.crest)
+  } else {
+    result.crest is none
+  }
+
+  // Whoever checks a direction against the table finds two rows of this channel, both in adjusted
+  // circuits, that fall that way by the book's tolerance or more.
+  claim if result.flow is :drains(fall) {
+    any upper in 0..survey.lines.size {
+      any lower in 0..survey.lines.size {
+        adjusted_height(survey, name, upper, fall.from) is some(high)
+          and adjusted_height(survey, name, lower, fall.to) is some(low)
+          and high > low
+          and high - low >= survey.book.tolerance
+          and high - low == fall.drop
+      }
+    }
+  }
+
+  tolerance = survey.book.tolerance
+  points = bed(survey.book, survey.lines, name)
+  found = flow(points, tolerance)
+  top = if found is :drains(fall) { crest(points, fall, tolerance) } else { none }
+  Profile { points, flow: found, crest: top }
+}
+
+// The corrected height in this row, if it's at that place on the channel.
+spec fn adjusted_height(survey: Survey, name: Str, row: Int, distance: Int) -> Int? {
+  station = try survey.book.readings.get(row)?.station
+  some(some(line)) = survey.lines.get(row) else return none
+  if station.channel != name or station.distance != distance { return none }
+  if line.closure is :adjusted(_) { line.corrected } else { none }
+}
+
 // The channel's readings that have a height, with the corrected one wherever there is one.
-pub fn bed(book: Book, lines: [Line?], channel: Str) -> List<BedPoint> {
+fn bed(book: Book, lines: [Line?], channel: Str) -> List<BedPoint> {
   require lines.size == book.readings.size
   claim every point in result { is_point_of(book, lines, channel, point) }
   claim every row in 0..lines.size {
@@ -63,7 +105,7 @@ spec fn is_point_of(book: Book, lines: [Line?], channel: Str, point: BedPoint) -
 }
 
 // Compares the two ends of the stretch that has corrected heights.
-pub fn flow(points: [BedPoint], tolerance: Tolerance) -> Flow {
+fn flow(points: [BedPoint], tolerance: Tolerance) -> Flow {
   // A direction is claimed only if all the readings at the two ends bear it out, and it's downhill.
   claim if result is :drains(fall) {
     are_ends(points, fall.from, fall.to)
@@ -120,7 +162,7 @@ fn least_fall(points: [BedPoint], from: Millimeters, to: Millimeters) -> Fall {
 
 // The highest point, if it stands clearly above the upper end. Water from there couldn't have
 // passed it.
-pub fn crest(points: [BedPoint], fall: Fall, tolerance: Tolerance) -> BedPoint? {
+fn crest(points: [BedPoint], fall: Fall, tolerance: Tolerance) -> BedPoint? {
   proved require are_ends(points, fall.from, fall.to)
   claim is_crest_of(points, fall, tolerance, result)
 

@@ -1,7 +1,7 @@
 // The panel that shows a channel's profile, and which way it drained.
 import extra/term_ui as ui
 import ./book { Name }
-import ./channel { Fall, Flow }
+import ./channel { Fall, Flow, Profile }
 import ./lengths { Tolerance, short_meters }
 import ./plot
 import ./styles
@@ -9,18 +9,14 @@ import ./survey { Survey }
 
 pub fn show(survey: Survey, name: Name, selected_row: Size, height: ui.Length) {
   tolerance = survey.book.tolerance
-  points = channel.bed(survey.book, survey.lines, name)
-  flow = channel.flow(points, tolerance)
+  Profile { points, flow, crest } = channel.profile(survey, name)
   ui.panel("Channel {name} (c for the next)", width: :fill, height: height, () => {
     ui.text(
       verdict(flow, tolerance),
       style: if flow is :drains(_) { styles.strong } else { styles.plain },
     )
-    if flow is :drains(fall) and channel.crest(points, fall, tolerance) is some(crest) {
-      ui.text(
-        "But at {place(crest.distance)} the bed is above its upper end.",
-        style: styles.pending,
-      )
+    if crest is some(top) {
+      ui.text("But at {place(top.distance)} the bed is above its upper end.", style: styles.pending)
     }
 
     uncorrected = points.count(point => not point.is_corrected)

@@ -3,9 +3,9 @@ import ./samples { back, book_of, channel_circuit, fore, on_bed }
 import ./screens { text_of }
 
 // One position that closes exactly. Each pair is a distance in meters and a depth in millimeters.
-fn east_bed(depths: [(Int, Int)]) -> Book {
+fn east_bed(depths: [(Int, Int)], tolerance: Tolerance = 10) -> Book {
   bed = depths.map(((distance, depth)) => on_bed("East", 1000 * distance, 2000 + depth))
-  book_of([back("BM1", 1500)] + bed + [fore("BM1", 1500)])
+  Book { ..book_of([back("BM1", 1500)] + bed + [fore("BM1", 1500)]), tolerance }
 }
 
 test "the panel says which way the channel drains, and how steeply" {
@@ -20,6 +20,27 @@ test "it gives no direction for a difference under the tolerance" {
   expect screen.contains("the ends differ by 9 mm, under the 10 mm tolerance")
   expect not screen.contains("Drains")
   expect text_of(east_bed([(0, 0), (50, 0)])).contains("neither end is clearly lower")
+}
+
+test "the book's own tolerance decides the direction, from the moment that it's set" {
+  var screen = screens.open(east_bed([(0, 0), (30, 15)], tolerance: 25))
+  shown = screen.press("")
+  expect shown.contains("the ends differ by 15 mm, under the 25 mm tolerance")
+  expect not shown.contains("Drains")
+  expect screen.press("t15\r").contains("Drains → from 0 m to 30 m, falling 15 mm (1 in 2,000).")
+  expect not screen.press("u").contains("Drains")
+  expect text_of(east_bed([(0, 0), (30, 3)], tolerance: 3)).contains("falling 3 mm")
+}
+
+test "the book's own tolerance decides the crest" {
+  depths = [(0, 0), (20, -15), (50, 90)]
+  expect text_of(east_bed(depths, tolerance: 15)).contains("But at 20 m")
+  expect not text_of(east_bed(depths, tolerance: 16)).contains("But at")
+}
+
+test "the plot is five of the book's tolerances tall" {
+  screen = text_of(east_bed([(0, 0), (50, 0)], tolerance: 40))
+  expect screen.contains("19.600┤") and screen.contains("19.400┤")
 }
 
 test "a flagged circuit's points are drawn hollow, and give no direction" {
