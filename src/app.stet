@@ -16,15 +16,30 @@ pub type App {
   pub dialog: Dialog? = none,
   pub shows_help: Bool = false,
   pub notice: Text = "",  // what the last key did
-  pub save_state: SaveState = :saved,
+  pub readonly save_state: SaveState = :saved,
   undos: Frozen<List<Change>>,
 }
+  // A book that has changed in any way, even by an undo, doesn't count as saved until it's marked.
+  claim every method except [mark_saved] {
+    if @save_state is :saved {
+      old @save_state is :saved and identical(@survey.book, old @survey.book)
+    }
+  }
+
+  // Nor does the warning about a failed save go away until then.
+  claim every method except [mark_saved] {
+    if old @save_state is :failed(_) { @save_state is :failed(_) }
+  }
 
 // The last reading is selected, since that's where the work carries on.
 pub fn App.new(take book: Book) -> App {
   selected = max(book.readings.size - 1, 0)
   App { survey: Frozen.of(Survey.new(book)), selected, undos: Frozen.of([]) }
 }
+
+pub fn App.mark_saved(edit self) { @save_state = :saved }
+
+pub fn App.mark_save_failed(edit self, take reason: Text) { @save_state = :failed(reason) }
 
 pub fn App.select(edit self, row: Size) { @selected = row }
 

@@ -25,14 +25,26 @@ const retry_delay = 3s
 
 type State { app: App, file: BookFile }
 
+// Nothing else says that the book is saved, or touches its file.
+claim never uses App.mark_saved except [save_changes]
+claim never uses files except [book_file.open, BookFile.save]
+
 fn save_changes(path: Path, edit state: State) {
+  claim identical(state.app.survey.book, old state.app.survey.book)
+  claim state.app.save_state is not :pending
+
+  // The book is only marked as saved once this very book has been.
+  claim if state.app.save_state is :saved and old state.app.save_state is not :saved {
+    last BookFile.save(_, _, saved) returned _ and identical(saved, state.app.survey.book)
+  }
+
   if state.app.save_state is :saved { return }
   state.file.save(path, state.app.survey.book) catch e {
-    state.app.save_state = :failed("{e}")
+    state.app.mark_save_failed("{e}")
     return
   }
 
-  state.app.save_state = :saved
+  state.app.mark_saved()
 }
 
 // A full disk doesn't stop the survey. The screen says so, and the save is tried again.

@@ -36,6 +36,27 @@ test "readings outlive a program that's killed" with scenarios {
   })
 }
 
+test "an undo is saved like any other change" with scenarios {
+  scenarios.run(main.main, autostart: false, () => {
+    first = start()
+    press(first, "kBM1\r20\rb\r1.5\r\r", "21.500")
+    expect is_saved("backsight")
+    press(first, "d", "Row 1 deleted")
+    expect is_saved(`"readings": []`)
+
+    press(first, "u", "Undone")
+    if each(true, false) {
+      first.type_text("q")
+      expect first.wait_for_exit(5s) == 0
+    } else {
+      _ = tasks.sleep(1s)
+      first.signal(:kill)
+    }
+
+    press(start(), "", "21.500")
+  })
+}
+
 test "of two copies that change one book at once, one saves and the other says that it hasn't"
     with scenarios {
   scenarios.run(main.main, autostart: false, () => {
