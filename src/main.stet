@@ -77,7 +77,29 @@ table exit_code_for(ending: ui.Ending) -> u8 {
   :interrupted => 130  // as a shell reports Ctrl-C
 }
 
+// However it ended, the readings are either in the file or in front of the user.
+fn finish(path: Path, edit state: State, exit_code: u8) -> u8 {
+  claim identical(state.app.survey.book, old state.app.survey.book)
+  claim if state.app.save_state is :saved {
+    result == exit_code
+  } else {
+    result == 1
+      and any Console.print(line) returned _ { line == json.encode(state.app.survey.book) }
+  }
+
+  save_changes(path, edit state)
+  :failed(reason) = state.app.save_state else return exit_code
+  Console.print(json.encode(state.app.survey.book))
+  io.report(
+    1,
+    "levelbook: the book isn't saved, so it's printed above: {system.unquoted_line(reason)}",
+  )
+}
+
 fn main() -> u8 {
+  claim after run_on_screen(_, _) returned _ { finish called }
+  claim after run_on_screen(_, _) failed _ { finish called }
+
   options = cli.read<Options>("levelbook") catch e { return cli.report(e) }
   path = options.file.path()
   (file, book) = book_file.open(path) catch e {
@@ -89,15 +111,5 @@ fn main() -> u8 {
     io.report(1, "levelbook: can't use the terminal: {e}")
   }
 
-  // However it ended, the readings are either in the file or in front of the user.
-  save_changes(path, edit state)
-  if state.app.save_state is :failed(reason) {
-    Console.print(json.encode(state.app.survey.book))
-    return io.report(
-      1,
-      "levelbook: the book isn't saved, so it's printed above: {system.unquoted_line(reason)}",
-    )
-  }
-
-  exit_code
+  finish(path, edit state, exit_code)
 }

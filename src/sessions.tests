@@ -1,8 +1,15 @@
 // These tests run whole copies of the program on a simulated machine.
+import json
 import tasks
 import extra/tui
-import server/scenarios { HostProcess, becomes_true, main_host, read_file, start_command }
+import server/scenarios {
+  HostProcess, becomes_true, consistently, main_host, power_loss, read_file, set_disk_fault,
+  start_command, write_file,
+}
+import ./book { Book }
+import ./book_file
 import ./main
+import ./samples { back, book_of }
 
 fn screen(program: HostProcess) -> Text {
   var pane = tui.Pane.new(80, 24, 0)
@@ -82,5 +89,108 @@ test "a save that failed is tried again" with scenarios {
     press(program, "kBM1\r20\r", "NOT SAVED")
     main_host().edit_disk(disk => disk.free_bytes = 1 << 30)
     expect is_saved("BM1") and becomes_true(1s, () => not screen(program).contains("NOT SAVED"))
+  })
+}
+
+fn saved_book() -> Book {
+  json.decode<Book>(read_file("book.json") else panic("the book's file is gone"))
+}
+
+fn with_book(book: Book, scene: fn()) {
+  files = [("book.json", book_file.encode(book).bytes)]
+  scenarios.run(main.main, autostart: false, files: files, scene)
+}
+
+test "the book is saved while the next dialog is open" with scenarios {
+  with_book(book_of([]), () => {
+    press(start(), "bBM1\r1.5\r\r" + each("i", "?"), "Esc")
+    expect is_saved("backsight")
+  })
+}
+
+test "steady typing doesn't put the save off" with scenarios {
+  with_book(book_of([]), () => {
+    program = start()
+    for _ in 0..10 {
+      program.type_text("bBM1\r1.5\r\r")
+      _ = tasks.sleep(100ms)
+    }
+
+    expect saved_book().readings.size >= 7
+  })
+}
+
+test "NOT SAVED stays on the screen, and what's entered meanwhile is in the next try"
+    with scenarios {
+  with_book(book_of([]), () => {
+    program = start()
+    main_host().edit_disk(disk => disk.free_bytes = 0)
+    press(program, "bBM1\r1.5\r\r", "NOT SAVED")
+    for keys in ["bBM2\r1.2\r\r", "d", "u", "?", "\x1b", "k"] {
+      program.type_text(keys)
+      expect consistently(2s, () => screen(program).contains("NOT SAVED"))
+    }
+
+    expect saved_book() == book_of([])
+    main_host().edit_disk(disk => disk.free_bytes = 1 << 30)
+    _ = tasks.sleep(3100ms)
+    expect saved_book() == book_of([back("BM1", 1500), back("BM2", 1200)])
+  })
+}
+
+test "a book that's been changed by hand isn't saved over, even by later tries" with scenarios {
+  with_book(book_of([]), () => {
+    program = start()
+    theirs = book_of([back("BM2", 900)])
+    write_file("book.json", book_file.encode(theirs))
+    press(program, "bBM1\r1.5\r\r", "NOT SAVED")
+    _ = tasks.sleep(10s)
+    program.type_text("q")
+    expect program.wait_for_exit(5s) == 1 and saved_book() == theirs
+    expect program.terminal_output().contains(json.encode(book_of([back("BM1", 1500)])))
+  })
+}
+
+test "a signal in the middle of a slow save loses nothing" with scenarios {
+  with_book(book_of([]), () => {
+    program = start()
+    set_disk_fault(:slow(500ms))
+    press(program, "bBM1\r1.5\r\r", "21.500")
+    _ = tasks.sleep(100ms * each(0..14))
+    program.signal(:term)
+    _ = program.wait_for_exit(10s)
+    expect saved_book() == book_of([back("BM1", 1500)])
+    expect not program.terminal_output().contains("isn't saved")
+  })
+}
+
+test "whatever fails, the file has a whole book, and the latest one if the exit code is 0"
+    with scenarios {
+  books = [
+    book_of([]),
+    book_of([back("BM1", 1500)]),
+    book_of([back("BM1", 1500), back("BM2", 1200)]),
+  ]
+  with_book(books[0], () => {
+    program = start()
+    simulate(() => {
+      program.type_text("bBM1\r1.5\r\r")
+      _ = tasks.sleep(1s)
+      program.type_text("bBM2\r1.2\r\rq")
+      _ = program.wait_for_exit(1m)
+    })
+
+    exit_code = program.wait_for_exit(1m)
+    power_loss()
+    expect books.has(saved_book())
+    if exit_code == 0 { expect saved_book() == books[2] }
+    if exit_code == 1 {
+      expect program.terminal_output().contains(json.encode(books[2]))
+    }
+
+    // Whatever the failure left behind, the work can go on.
+    next = start()
+    next.type_text("t7\rq")
+    expect next.wait_for_exit(5s) == 0 and saved_book().tolerance == 7
   })
 }
