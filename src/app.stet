@@ -31,6 +31,23 @@ pub type App {
     if old @save_state is :failed(_) { @save_state is :failed(_) }
   }
 
+  // Only these three change the book, and each has a claim that says how.
+  claim every pub method except [submit, delete_selected, undo] {
+    identical(@survey.book, old @survey.book)
+  }
+
+  // Whatever changes the book also adds one undo, which puts the book back as it was.
+  claim every pub method except [undo] {
+    if @undos.size == (old @undos).size {
+      @undos.value == (old @undos).value and identical(@survey.book, old @survey.book)
+    } else {
+      @undos.last() is some(undo)
+        and @undos.value == (old @undos).value + [undo]
+        and @survey.book.can_apply(undo)
+        and book.is_same(@survey.book.after(undo), old @survey.book)
+    }
+  }
+
 // The last reading is selected, since that's where the work carries on.
 pub fn App.new(take book: Book) -> App {
   selected = max(book.readings.size - 1, 0)
@@ -77,11 +94,23 @@ pub fn App.edit_selected(edit self) {
 }
 
 pub fn App.delete_selected(edit self) {
+  claim if (old @survey.book).readings.is_empty() {
+    identical(@survey.book, old @survey.book)
+  } else {
+    book.is_same(@survey.book, (old @survey.book).after(:remove(old @selected)))
+  }
+
   if not @survey.book.readings.is_empty() { @make_change(:remove(@selected)) }
 }
 
 // Makes the dialog's change and closes it, or else leaves it open with a complaint.
 pub fn App.submit(edit self) {
+  claim if old @dialog is some(typed) and typed.form.to_change(old @survey.book) returns asked {
+    @dialog is none and book.is_same(@survey.book, (old @survey.book).after(asked))
+  } else {
+    @dialog?.form == (old @dialog)?.form and identical(@survey.book, old @survey.book)
+  }
+
   edit open = @dialog else return
   change = open.form.to_change(@survey.book) catch complaint {
     open.complaint = complaint
@@ -93,6 +122,13 @@ pub fn App.submit(edit self) {
 }
 
 pub fn App.undo(edit self) {
+  claim if (old @undos).last() is some(latest) {
+    book.is_same(@survey.book, (old @survey.book).after(latest))
+      and @undos.value + [latest] == (old @undos).value
+  } else {
+    identical(@survey.book, old @survey.book) and @undos.is_empty()
+  }
+
   change = copy @undos.last() else {
     @notice = "There's nothing to undo."
     return

@@ -80,6 +80,22 @@ pub fn Book.apply(edit self, change: Change) -> Change {
   }
 }
 
+// For claims, which can't call a method that edits.
+pub fn Book.after(self, change: Change) -> Book {
+  require @can_apply(change)
+
+  var changed = self
+  _ = changed.apply(change)
+  changed
+}
+
+// The order of the known points means nothing.
+pub spec fn is_same(one: Book, other: Book) -> Bool {
+  one.readings == other.readings
+    and one.tolerance == other.tolerance
+    and every name: Name { one.known_heights.get(name) == other.known_heights.get(name) }
+}
+
 pub proof fn undo_restores_the_book(book: Book, change: Change) {
   require book.can_apply(change)
   claim after_undo(book, change).readings == book.readings
