@@ -1,0 +1,134 @@
+// Types whole commands into the screen, and follows them in a plain model of the book.
+import ./book { Reading, Station }
+import ./lengths { Millimeters, short_meters }
+import ./samples { book_of, channel_circuit }
+import ./screens
+
+// With so few names, commands often meet.
+table Place | title: Str {
+  benchmark | "BM1"
+  lowercase | "bm1"
+  spaced    | "Gate 2"
+}
+
+table Letter   | at_end: Str | above: Str | sight: Sight {
+  backsight    | "b"         | "B"        | :backsight
+  intermediate | "i"         | "I"        | :intermediate
+  foresight    | "f"         | "F"        | :foresight
+}
+
+data Entry { point: Place, staff: Millimeters, station: (Place, Millimeters)? }
+
+type Command =
+  | add(Letter, Entry)
+  | insert(Letter, Entry)
+  | retype(Entry)
+  | abandon(Entry)
+  | delete
+  | set_known(Place, Millimeters)
+  | forget_known(Place)
+  | set_tolerance(u8)
+  | undo
+  | up
+  | down
+
+type Commands = List<Command> where it.size <= 12
+
+const clear = "\x15"
+const escape = "\x1b"
+
+// All of a reading's fields but for the last Enter, with stray spaces.
+fn Entry.keys(self) -> Text {
+  start = "{clear} {@point.title} \r{clear}{meters(@staff)} \r{clear}"
+  (name, distance) = @station else return start
+  "{start}{short_meters(distance)}\r{clear} {name.title}"
+}
+
+fn Entry.reading(self, sight: Sight) -> Reading {
+  station = @station.map(((name, distance)) => Station { channel: name.title, distance })
+  Reading { sight, point: @point.title, staff: @staff, station }
+}
+
+// An undo goes back to a whole copy of the book.
+type Model { book: Book, earlier: List<Book> = [] }
+
+// Carries the command out with this row selected, and returns the keys that ask for it.
+fn Model.follow(edit self, command: Command, row: Size) -> Text {
+  has_rows = not @book.readings.is_empty()
+  var next = @book
+  keys: Text = match command {
+    :add(letter, entry) => {
+      next.readings.push(entry.reading(letter.sight))
+      "{letter.at_end}{entry.keys()}\r"
+    }
+    :insert(letter, entry) => {
+      next.readings.insert(row, entry.reading(letter.sight))
+      "{letter.above}{entry.keys()}\r"
+    }
+    :retype(entry) => {
+      if not has_rows { return "e" }
+      next.readings[row] = entry.reading(next.readings[row].sight)
+      "e{entry.keys()}\r"
+    }
+    :abandon(entry) => return "{if has_rows { "e" } else { "i" }}{entry.keys()}{escape}"
+    :delete => {
+      if not has_rows { return "d" }
+      _ = next.readings.remove(row)
+      "d"
+    }
+    :set_known(point, height) => {
+      next.known_heights[point.title] = height
+      "k{point.title}\r{meters(height)}\r"
+    }
+    :forget_known(point) => {
+      if next.known_heights.swap_remove(point.title) is none { return "k{point.title}\r\r{escape}" }
+      "k{point.title}\r\r"
+    }
+    :set_tolerance(tolerance) => {
+      next.tolerance = tolerance
+      "t{tolerance}\r"
+    }
+    :undo => {
+      if @earlier.pop() is some(before) { @book = before }
+      return "u"
+    }
+    :up => return "\x1b[A"
+    :down => return "\x1b[B"
+  }
+
+  @earlier.push(replace(edit @book, next))
+  keys
+}
+
+test "the book is what was typed, and each undo goes back one step" (
+  starts_empty: Bool,
+  commands: Commands,
+) {
+  set_time_limit(120s)
+  var model = Model { book: if starts_empty { Book {} } else { book_of(channel_circuit(7)[..3]) } }
+  var screen = screens.open(model.book, (60, 12))
+  for command in commands {
+    _ = screen.press(model.follow(command, screen.app.selected))
+    expect screen.app.survey.book == model.book and screen.app.dialog is none
+  }
+
+  for before in reverse model.earlier {
+    _ = screen.press("u")
+    expect screen.app.survey.book == before
+  }
+
+  expect screen.press("u").contains("nothing to undo")
+}
+
+test "undo goes back to the start of a long run" {
+  var app = App.new(Book { tolerance: 0 })
+  for tolerance in 1..=2000 {
+    app.open(:tolerance("{tolerance}"))
+    app.submit()
+  }
+
+  for tolerance in reverse 0..2000 {
+    app.undo()
+    expect app.survey.book.tolerance == tolerance
+  }
+}
