@@ -1,6 +1,7 @@
 // What the team has written down, and the changes that they can make to it. Nothing here is worked
 // out: heights always come afresh from these readings.
 import json { Json }
+import unicode
 import ./lengths { Millimeters, Tolerance }
 
 pub type Name = Text where not it.is_empty(), "can't be blank"
@@ -27,6 +28,30 @@ pub Book is Json {
   tolerance as "tolerance_mm"
   known_heights as "known_heights_mm"
 }
+
+pub type BadName { name: Text }
+
+BadName is Shown {
+  fn text(self) -> LogLine {
+    "without its spaces, the name {@name} is blank or is known twice"
+  }
+}
+
+// A book may have been written by hand, and "East " would otherwise be a second channel.
+pub fn Book.trim_names(edit self) {
+  for name, height in replace(edit @known_heights, Map()) {
+    point = trimmed(name)
+    if @known_heights.has(point) { fail BadName { name: point } }
+    @known_heights[point] = height
+  }
+
+  for edit reading in @readings {
+    reading.point = trimmed(reading.point)
+    if edit reading.station is some(station) { station.channel = trimmed(station.channel) }
+  }
+}
+
+fn trimmed(name: Name) -> Name { Name.of(copy unicode.trim(name)) else fail BadName { name } }
 
 pub type Change =
   | insert(row: Size, Reading)

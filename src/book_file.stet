@@ -19,6 +19,8 @@ pub fn encode(book: Book) -> Text { json.pretty(json.encode(book)) + "\n" }
 
 // A missing file is an empty book. A damaged one is a failure, so that it's never saved over.
 pub fn open(path: Path) -> (BookFile, Book) {
+  claim never uses files except [files.read]
+
   contents = io.read(path) catch io.Error { reason: :missing, .. } {
     return (BookFile { expected: Frozen.of([]) }, Book {})
   }

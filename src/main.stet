@@ -29,6 +29,12 @@ type State { app: App, file: BookFile }
 claim never uses App.mark_saved except [save_changes]
 claim never uses files except [book_file.open, BookFile.save]
 
+fn load(path: Path) -> State {
+  var (file, book) = book_file.open(path)
+  book.trim_names()
+  State { app: App.new(book), file }
+}
+
 fn save_changes(path: Path, edit state: State) {
   claim identical(state.app.survey.book, old state.app.survey.book)
   claim state.app.save_state is not :pending
@@ -102,11 +108,8 @@ fn main() -> u8 {
 
   options = cli.read<Options>("levelbook") catch e { return cli.report(e) }
   path = options.file.path()
-  (file, book) = book_file.open(path) catch e {
-    return io.report(1, "levelbook: can't open the book: {e}")
-  }
+  var state = load(path) catch e { return io.report(1, "levelbook: can't open the book: {e}") }
 
-  var state = State { app: App.new(book), file }
   exit_code = exit_code_for(run_on_screen(path, edit state)) catch e {
     io.report(1, "levelbook: can't use the terminal: {e}")
   }

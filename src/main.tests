@@ -3,6 +3,7 @@ import sockets { FakeSignals }
 import system { FakeDisk, FakeEnv, FakeLog, FakeStdin, FakeStdout }
 import unix { FakeTerminal }
 import ./book { Book }
+import ./samples { back, book_of, on_bed }
 
 with Env = FakeEnv { vars: Map(), arguments: ["book.json"] },
   Fs, Disk, FileInfo, FileControl = FakeDisk.new(),
@@ -43,6 +44,33 @@ test "a file that isn't a book is left alone" {
   Fs.files["book.json"] = copy "shopping list".bytes
   expect main() == 1 and Fs.files["book.json"] == "shopping list"
   expect Log.lines.any(line => line.contains("can't open the book"))
+}
+
+test "the spaces around a name in the file are dropped, as they are when it's typed" {
+  run_as_written()
+  by_hand = book_file.encode(Book {
+    known_heights: Map.of_pairs([("BM1 ", 20_000), ("BM2", 19_000)]),
+    readings: [back(" BM1", 1500), on_bed("East\t", 0, 2100)],
+  })
+
+  Fs.files["book.json"] = copy by_hand.bytes
+  expect load("book.json").app.survey.book == book_of([back("BM1", 1500), on_bed("East", 0, 2100)])
+
+  // Just looking at a book doesn't write it.
+  Stdin.after(2s, "q")
+  expect main() == 0 and Fs.files["book.json"] == by_hand
+}
+
+test "a name in the file that's only spaces, or is known twice without them, is refused" {
+  run_as_written()
+  contents = each(
+    `{"known_heights_mm":{"BM1":1,"BM1 ":2}}`,
+    `{"known_heights_mm":{" ":1}}`,
+    `{"readings":[{"sight":"backsight","point":" ","staff_mm":1}]}`,
+  )
+  Fs.files["book.json"] = copy contents.bytes
+  expect main() == 1 and Fs.files["book.json"] == contents
+  expect Log.lines.any(line => line.contains("is blank or is known twice"))
 }
 
 test "the last change is saved, however soon and however the program ends" {
