@@ -70,6 +70,15 @@ pub fn levels(book: Book) -> List<Level?> {
     is_leveled(book, row, if row > 0 { result[row - 1] } else { none }, level)
   }
 
+  // The table says what's wrong wherever the heights stop, and never under a row that has one.
+  claim every row, level in result {
+    if level is not none {
+      gap_at(book, row) is none
+    } else {
+      gap_at(book, row) is not none or (row > 0 and result[row - 1] is none)
+    }
+  }
+
   var found = List<Level?>()
   for row in 0..book.readings.size {
     found.push(level_at(book, row, if row > 0 { found[row - 1] } else { none }))

@@ -1,10 +1,11 @@
-import ./book { Book }
+import ./book { Book, Reading, Station }
+import ./lengths { Millimeters }
 import ./samples { back, book_of, channel_circuit, fore, inter }
 import ./screens { text_of }
 
 // The table's rows, without the border around them.
-fn rows_of(book: Book) -> Text {
-  text_of(book, (80, 40))
+fn rows_of(book: Book, size: (Int, Int) = (80, 40)) -> Text {
+  text_of(book, size)
     .lines()
     .filter_map(line => {
       inside = try line.strip_prefix("│")
@@ -56,4 +57,90 @@ test "a column grows to fit its numbers" {
   }
 
   expect rows_of(book).contains("1 Peak  -12.000            1801.250    1813.250")
+}
+
+test "a reading with no backsight says so, even in the first row" {
+  expect rows_of(book_of([inter("A", 1000), back("BM1", 1500), fore("BM1", 1500), fore("T1", 900)]))
+    .starts_with("""
+      # Point  Back Inter  Fore  Scope mm Height Corrected Channel
+      1 A           1.000                      ?
+        └ No height: this instrument position needs a backsight first.
+      2 BM1   1.500             21.500  0 20.000    20.000
+      3 BM1               1.500           20.000    20.000
+        └ Closes exactly.
+      4 T1                0.900                ?
+        └ No height: this instrument position needs a backsight first.
+      """)
+}
+
+test "no number is cut short in a row that's far from the selected one" {
+  var readings = List.filled(30, inter("A", 1000))
+  readings[0] = back("BM1", 1500)
+  readings[each(1, 28)] = inter("A", -1_000_000)
+  var screen = screens.open(book_of(readings), (80, 50))
+  expect screen.press(each("", "\x1b[H")).contains("-1000.000")
+}
+
+// A circuit as it's walked. Each position has a backsight, a point on the bed and a foresight.
+data Position { back: i16, bed: i16, distance: Millimeters }
+type Positions = List<Position> where 1 <= it.size <= 7
+type SmallError = Int where -30 <= it <= 30
+
+test "a circuit's page adds up, as a surveyor would check it" (
+  positions: Positions,
+  error: SmallError,
+  tolerance: SmallError,
+) {
+  var readings = List<Reading>()
+  for index, position in positions {
+    is_last = index == positions.size - 1
+    station = Station { channel: "East", distance: position.distance }
+    readings.push(back(if index == 0 { "BM1" } else { "T{index}" }, position.back))
+    readings.push(Reading { ..inter("Bed", position.bed), station })
+    readings.push(
+      if is_last {
+        fore("BM1", Int(position.back) - error)
+      } else {
+        fore("T{index + 1}", position.back)
+      }
+    )
+  }
+
+  is_adjusted = error.abs() <= tolerance.abs()
+  book = Book { ..book_of(readings), tolerance: tolerance.abs() }
+  page = rows_of(book, (100, 50)).lines().map(line => line.words().map(word => copy word))
+
+  // Each corrected height is the measured one, and the shares that are shown down to its row.
+  var shares = 0
+  for row, reading in readings {
+    cells = page[row + 1]
+    position = positions[row / 3]
+    telescope = 20_000 + Int(position.back)
+    height = if reading.sight is :backsight { 20_000 } else { telescope - reading.staff }
+    corrected: Text = if is_adjusted { meters(height + shares) } else { "flagged" }
+    var expected: List<Text> = ["{row + 1}", reading.point, meters(reading.staff)]
+    if reading.sight is :backsight {
+      expected.push(meters(telescope))
+      if is_adjusted {
+        share = cells[4].to_int() else panic("a share is a whole number")
+        expect (share * positions.size + error).abs() < positions.size
+        expected.push(signed(share))
+        shares += share
+      }
+    }
+
+    expected += [meters(height), corrected]
+    if reading.station is not none { expected += ["East", short_meters(position.distance), "m"] }
+    expect cells == expected
+  }
+
+  expect shares == if is_adjusted { -error } else { 0 }
+  remark = page[readings.size + 1].join(" ")
+  if not is_adjusted {
+    expect remark == "└ OUTSIDE TOLERANCE: closing error {signed(error)} mm. Left unadjusted."
+  } else if error == 0 {
+    expect remark == "└ Closes exactly."
+  } else {
+    expect remark.starts_with("└ Closing error {signed(error)} mm, spread over {positions.size} ")
+  }
 }

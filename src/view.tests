@@ -8,6 +8,13 @@ test "the heading has the tolerance, the known points and a count of flagged cir
     == "Level book  Tolerance 10 mm  1 circuit flagged  Known: BM1 20.000, BM2 19.000"
 }
 
+test "the heading follows the tolerance, and counts each flagged circuit but no open one" {
+  var screen = screens.open(book_of(channel_circuit(-12) + channel_circuit(13) + [back("BM1", 1)]))
+  expect screen.press("").starts_with("Level book  Tolerance 10 mm  2 circuits flagged  Known")
+  expect screen.press("t12\r").starts_with("Level book  Tolerance 12 mm  1 circuit flagged  Known")
+  expect screen.press("t13\r").starts_with("Level book  Tolerance 13 mm  Known")
+}
+
 test "a long book opens at its end, and scrolls" {
   var screen = screens.open(book_of(List.filled(10, channel_circuit(0)).flat_map(rows => rows)))
   expect screen.press("").contains("80 BM1") and screen.app.selected == 79
