@@ -34,6 +34,8 @@
 - A staff reading needs a decimal point, so that 1250 isn't taken for meters. It may be negative, for
   a staff that's held upside down. A length that's finer than a millimeter, or beyond 1,000 km, is
   refused.
+- A blank Point is only filled in for a backsight: with the foresight's point just above it, or else
+  the only known one. A blank Channel is the nearest one above.
 - A channel's ends are its least and greatest distances that have a corrected height. If an end was
   read more than once, the fall is that of the pair of readings that falls least.
 - If the bed between the ends is above the upper one by the tolerance or more, the direction comes

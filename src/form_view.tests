@@ -1,5 +1,6 @@
-import ./book { Book }
-import ./samples { back, book_of, channel_circuit, fore, inter }
+import ./book { Book, Reading, Sight, Station }
+import ./lengths { Millimeters }
+import ./samples { back, book_of, channel_circuit, fore, inter, on_bed }
 import ./screens
 
 const up = "\x1b[A"
@@ -84,6 +85,71 @@ test "a row that's opened and entered again is as it was" {
   var screen = screens.open(book)
   _ = screen.press(up.repeat(each(0..8)) + "e\r\r\r\r")
   expect screen.app.dialog is none and screen.app.survey.book == book
+}
+
+test "any row survives being entered again, whatever its numbers or the suggestions" (
+  sight: Sight,
+  staff: Millimeters,
+  distance: Millimeters?,
+) {
+  station = distance.map(along => Station { channel: "West", distance: along })
+  book = book_of([
+    on_bed("East", 0, 2000),
+    fore("T1", 900),
+    Reading { sight, point: "Lintel", staff, station },
+  ])
+  var screen = screens.open(book, (60, 12))
+  expect screen.press("e").contains("Change row 3")
+  fields = if station is none { 3 } else { 4 }
+  expect screen.press("\r".repeat(fields)).contains("Row 3 changed.")
+  expect screen.app.survey.book == book
+}
+
+test "an inserted row is offered the point and the channel above it, and gets what's offered" {
+  readings: List<Reading> = [
+    on_bed("North", 0, 2000),
+    on_bed("South", 0, 2000),
+    fore("T1", 900),
+    on_bed("West", 0, 2000),
+    fore("T2", 900),
+  ]
+  var screen = screens.open(book_of(readings))
+  dialog = screen.press("{up}B\r1.2\r5\r")
+  expect dialog.contains("Point          T1") and dialog.contains("Channel        South")
+  _ = screen.press("\r")
+  expect screen.app.survey.book.readings[3]
+    == Reading { ..back("T1", 1200), station: Station { channel: "South", distance: 5000 } }
+}
+
+// A guess at either would give heights that look right.
+test "no point is guessed among several known ones, or for a sight that isn't a backsight" {
+  (above, key) = each((inter("A", 900), "b"), (fore("BM1", 900), "f"), (fore("T1", 900), "i"))
+  var screen = screens.open(book_of([above]))
+  expect screen.press("{key}\r1.5\r\r").contains("Point can't be blank.")
+  expect screen.app.survey.book.readings == [above]
+}
+
+test "a blank reading, tolerance or new height is refused, and isn't taken for 0" {
+  var screen = screens.open(book_of([]))
+  (keys, field) = each(("iA\r \r\r", "Reading"), ("t\r", "Tolerance"), ("kBM3\r\r", "Height"))
+  expect screen.press(keys).contains("{field} can't be blank.")
+  expect screen.app.survey.book == book_of([])
+}
+
+test "a no-break space around a name is dropped too" {
+  var screen = screens.open(book_of([]))
+  _ = screen.press("b\u{a0}BM1\u{a0}\r1.5\r\r")
+  expect screen.app.survey.book.readings == [back("BM1", 1500)]
+}
+
+test "the tolerance's dialog shows the one in force" {
+  var screen = screens.open(Book { tolerance: 25 })
+  expect screen.press("t").contains("now 25")
+}
+
+test "a notice lasts until the next key" {
+  var screen = screens.open(book_of(channel_circuit(7)))
+  expect screen.press("d").contains("deleted") and not screen.press(up).contains("deleted")
 }
 
 test "a deleted row comes back with u" {

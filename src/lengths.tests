@@ -13,7 +13,7 @@ test "a length may reach 1,000 km" {
 }
 
 test "a staff reading needs its decimal point" {
-  expect parse_staff_reading("1250") fails :no_decimal_point
+  expect parse_staff_reading(each("1250", "2", "0", "-1")) fails :no_decimal_point
   expect parse_staff_reading("2.0") == 2000
 }
 
