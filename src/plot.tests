@@ -30,6 +30,22 @@ test "a difference within the tolerance looks nearly level, and an uncorrected p
     """
 }
 
+test "an axis covers every point, and is at least as long as was asked" (
+  heights: List<i16>,
+  least_size: u8,
+) {
+  if heights.is_empty() { return }
+  span = span_of(heights.map(height => Int(height)), least_size)
+  expect span.high - span.low >= least_size
+  expect heights.all(height => span.low <= height <= span.high)
+}
+
+test "a corrected point isn't hidden by an uncorrected one in its cell" {
+  var frame = Frame.new((30, 5))
+  draw(edit frame, [bed_point(0, 19_000), bed_point(0, 19_000, false)], 10, 1)
+  expect frame.text().contains("●")
+}
+
 test "the line and its marks stay inside the axes" (
   readings: List<(lengths.Millimeters, i32)>,
   tolerance: Tolerance,
