@@ -39,6 +39,29 @@ test "a file that isn't a valid book is refused" {
   expect open(path) fails json.Error { .. }
 }
 
+test "a file that can't be read isn't taken for an empty book" {
+  Fs.files["book.json"] = encode(book_of([])).into_bytes()
+  Fs.denied.push("book.json")
+  expect open(path) fails io.Error { reason: :denied, .. }
+}
+
+test "a length in the file stops at 1,000 km too" {
+  contents = each(
+    `{"known_heights_mm":{"BM1":1000000001}}`,
+    `{"readings":[{"sight":"backsight","point":"A","staff_mm":-1000000001}]}`,
+  )
+  Fs.files["book.json"] = copy contents.bytes
+  expect open(path) fails json.Error { .. }
+}
+
+test "a save doesn't replace an earlier version that someone has put back" {
+  var file = open(path).0
+  file.save(path, book_of([]))
+  file.save(path, book_of([back("BM1", 1)]))
+  Fs.files["book.json"] = encode(book_of([])).into_bytes()
+  expect file.save(path, book_of([back("BM1", 2)])) fails ChangedElsewhere {}
+}
+
 test "a save doesn't replace what another copy has saved" {
   var ours = open(path).0, theirs = open(path).0
   theirs.save(path, book_of([back("BM1", 1)]))

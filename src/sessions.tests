@@ -151,6 +151,16 @@ test "a book that's been changed by hand isn't saved over, even by later tries" 
   })
 }
 
+test "a copy that's stuck in its save doesn't freeze another" with scenarios {
+  with_book(book_of([]), () => {
+    (stuck, other) = (start(), start())
+    set_disk_fault(:slow(1m))
+    press(stuck, "t5\r", "Tolerance 5 mm")
+    _ = tasks.sleep(1s)
+    press(other, "t7\r", "NOT SAVED")
+  })
+}
+
 test "a signal in the middle of a slow save loses nothing" with scenarios {
   with_book(book_of([]), () => {
     program = start()
