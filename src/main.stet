@@ -7,6 +7,7 @@ import json
 import screen_io { ScreenIo }
 import system
 import terminal
+import unix { SignalKind }
 import extra/term_ui as ui
 import ./app { App }
 import ./book_file { BookFile }
@@ -24,6 +25,9 @@ const save_delay = 200ms
 const retry_delay = 3s
 
 type State { app: App, file: BookFile }
+
+// How the program ends if the book is saved.
+data Exit { code: u8, signal: SignalKind? = none }
 
 // Nothing else says that the book is saved, or touches its file.
 claim never uses App.mark_saved except [save_changes]
@@ -65,17 +69,15 @@ fn autosave(path: Path, edit state: State) {
 }
 
 // Takes over the terminal, runs the view until it ends, and then puts the terminal back.
-fn run_on_screen(path: Path, edit state: State) -> ui.Ending {
-  (ending, received) = terminal.full_screen(time_to_stop, screen => with ScreenIo = screen.io() {
+fn run_on_screen(path: Path, edit state: State) -> Exit {
+  (ending, signal) = terminal.full_screen(time_to_stop, screen => with ScreenIo = screen.io() {
     ui.run(edit state, (edit draft, edit provider) => with ui.View = edit provider {
       view.show(edit draft.app)
       autosave(path, edit draft)
     })
   })
 
-  // If a signal stopped the program, it exits by that signal once main has returned.
-  if received is some(signal) { Signals.exit_with_signal(signal) }
-  ending
+  Exit { code: exit_code_for(ending), signal }
 }
 
 table exit_code_for(ending: ui.Ending) -> u8 {
@@ -84,17 +86,23 @@ table exit_code_for(ending: ui.Ending) -> u8 {
 }
 
 // However it ended, the readings are either in the file or in front of the user.
-fn finish(path: Path, edit state: State, exit_code: u8) -> u8 {
+fn finish(path: Path, edit state: State, exit: Exit) -> u8 {
   claim identical(state.app.survey.book, old state.app.survey.book)
   claim if state.app.save_state is :saved {
-    result == exit_code
+    result == exit.code
   } else {
     result == 1
+      and Signals.exit_with_signal never called
       and any Console.print(line) returned _ { line == json.encode(state.app.survey.book) }
   }
 
   save_changes(path, edit state)
-  :failed(reason) = state.app.save_state else return exit_code
+  :failed(reason) = state.app.save_state else {
+    // If a signal stopped the program, it exits by that signal once main has returned.
+    if exit.signal is some(signal) { Signals.exit_with_signal(signal) }
+    return exit.code
+  }
+
   Console.print(json.encode(state.app.survey.book))
   io.report(
     1,
@@ -110,9 +118,9 @@ fn main() -> u8 {
   path = options.file.path()
   var state = load(path) catch e { return io.report(1, "levelbook: can't open the book: {e}") }
 
-  exit_code = exit_code_for(run_on_screen(path, edit state)) catch e {
-    io.report(1, "levelbook: can't use the terminal: {e}")
+  exit = run_on_screen(path, edit state) catch e {
+    Exit { code: io.report(1, "levelbook: can't use the terminal: {e}") }
   }
 
-  finish(path, edit state, exit_code)
+  finish(path, edit state, exit)
 }

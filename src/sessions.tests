@@ -161,6 +161,28 @@ test "a copy that's stuck in its save doesn't freeze another" with scenarios {
   })
 }
 
+test "a book that can't be saved is printed after a signal too, with exit code 1" with scenarios {
+  with_book(book_of([]), () => {
+    program = start()
+    set_disk_fault(:full)
+    press(program, "bBM1\r1.5\r\r", "21.500")
+    program.signal(:term)
+    expect program.wait_for_exit(10s) == 1
+    expect program.terminal_output().contains(json.encode(book_of([back("BM1", 1500)])))
+  })
+}
+
+test "the last save after a signal may take as long as the disk needs" with scenarios {
+  with_book(book_of([]), () => {
+    program = start()
+    set_disk_fault(:slow(10s))
+    program.type_text("bBM1\r1.5\r\r")
+    _ = tasks.sleep(50ms)
+    program.signal(:hup)
+    expect program.wait_for_exit(5m) == 129 and saved_book() == book_of([back("BM1", 1500)])
+  })
+}
+
 test "a signal in the middle of a slow save loses nothing" with scenarios {
   with_book(book_of([]), () => {
     program = start()
@@ -168,7 +190,7 @@ test "a signal in the middle of a slow save loses nothing" with scenarios {
     press(program, "bBM1\r1.5\r\r", "21.500")
     _ = tasks.sleep(100ms * each(0..14))
     program.signal(:term)
-    _ = program.wait_for_exit(10s)
+    expect program.wait_for_exit(10s) == 143
     expect saved_book() == book_of([back("BM1", 1500)])
     expect not program.terminal_output().contains("isn't saved")
   })
