@@ -1,5 +1,5 @@
 import ./book { Book, Reading, Station }
-import ./lengths { Millimeters }
+import ./lengths { Millimeters, Tolerance }
 import ./samples { back, book_of, channel_circuit, fore, inter }
 import ./screens { text_of }
 
@@ -86,11 +86,7 @@ data Position { back: i16, bed: i16, distance: Millimeters }
 type Positions = List<Position> where 1 <= it.size <= 7
 type SmallError = Int where -30 <= it <= 30
 
-test "a circuit's page adds up, as a surveyor would check it" (
-  positions: Positions,
-  error: SmallError,
-  tolerance: SmallError,
-) {
+fn check_page(positions: Positions, error: Int, tolerance: Tolerance) {
   var readings = List<Reading>()
   for index, position in positions {
     is_last = index == positions.size - 1
@@ -106,8 +102,8 @@ test "a circuit's page adds up, as a surveyor would check it" (
     )
   }
 
-  is_adjusted = error.abs() <= tolerance.abs()
-  book = Book { ..book_of(readings), tolerance: tolerance.abs() }
+  is_adjusted = error.abs() <= tolerance
+  book = Book { ..book_of(readings), tolerance }
   page = rows_of(book, (100, 50)).lines().map(line => line.words().map(word => copy word))
 
   // Each corrected height is the measured one, and the shares that are shown down to its row.
@@ -143,4 +139,17 @@ test "a circuit's page adds up, as a surveyor would check it" (
   } else {
     expect remark.starts_with("└ Closing error {signed(error)} mm, spread over {positions.size} ")
   }
+}
+
+test "a circuit's page adds up, as a surveyor would check it" (
+  positions: Positions,
+  error: SmallError,
+  tolerance: SmallError,
+) {
+  check_page(positions, error, tolerance.abs())
+}
+
+// Few generated circuits are both long and adjusted.
+test "a long circuit's page adds up, for every error up to the tolerance and just beyond" {
+  check_page(List.filled(7, Position { back: 1500, bed: 2100, distance: 0 }), each(-11..=11), 10)
 }
