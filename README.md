@@ -42,22 +42,48 @@ height takes its own position's share and all the earlier ones.
 `?` explains the rest and `q` quits. NOTES.md has the finer rules.
 
 ## What's proved
-For every book:
+These hold for every book. They're about the numbers that are worked out, and not how they're drawn.
 - Each height follows from a known point and the readings, and a reading that can't be traced back
-  to one gets none.
+  to one gets none. Wherever the heights stop, a reason is found.
 - A circuit that closes within the tolerance is adjusted, and ends exactly on the known height. Its
   corrections are whole millimeters, each is the even share rounded up or down, and they add up to
   cancel the closing error. No height moves by more than the tolerance.
 - A circuit outside the tolerance is flagged. Neither it nor an open one has any corrected height.
+- The heights are always those of the book as it is now.
 - A flow direction is given exactly when all the corrected heights at one end of a channel are above
-  all those at the other, by at least the tolerance. It's from the higher end to the lower.
-- A change to the book touches only what it names, and its undo puts the book back. The heights are
-  always those of the book as it is now.
+  all those at the other, by at least the book's tolerance. It's from the higher end to the lower.
+- The fall is exactly that of the pair of end readings that falls least, and so is a difference
+  that's too small for a direction. There are too few points exactly when no two distances have a
+  corrected height.
+- A direction comes with a crest exactly when a corrected height is above all those at the upper
+  end, by at least the book's tolerance. The crest is the highest corrected point.
+
+These hold for every command, which is a method of `App`. Which key runs which is only tested.
+- Only entering a dialog, deleting and undoing change the book, and a change touches only what it
+  names. A dialog that's refused changes nothing, and keeps what was typed.
+- Each change adds one undo, which puts the book back. Undoing carries out the latest, and drops it.
+- After any change or undo, the book doesn't count as saved until a save of that very book has
+  succeeded. Nor does a failed save stop counting as failed until then.
+- Once the screen has closed, the book either counts as saved, or is printed with exit code 1.
+
+The proofs of saving stop at the call that writes the file. What it writes, and when it's called
+while the screen is open, are only tested.
 
 ## What's only tested
-Reading what's typed, the keys and the list of undos, everything that's drawn (including the size of
-a fall, its gradient and the warning about a crest), and loading and saving, also on a failing disk
-and with two copies running. A book of 100,000 readings is run through the built program. Overflow
-is checked at run time.
+- **Typing:** reading numbers and names, the suggestions, which row is selected, and what change a
+  dialog asks for. Generated commands are compared with a plain model of the book.
+- **Drawing:** the table, the count of flagged circuits, the plot, the gradient, NOT SAVED and all
+  the wording. Generated circuits are read back off the screen and added up.
+- **The file:** loading and saving, with kills, power cuts, signals, a full or failing disk, changes
+  by hand and two copies running.
+- **Size:** a book of 100,000 readings is run through the built program.
 
+## What's checked as it runs
+Overflow, that a row exists before it's changed, and the limits on lengths and names. The proofs say
+nothing of a command that fails such a check. On the screen, that key is dropped with a message.
+
+## What nothing can check
 A circuit that closes doesn't vouch for its intermediate sights, which are no part of its error.
+
+A change is saved a fifth of a second after it's made, so a kill or a power cut before that save ends
+loses it. So does a signal during a save that then takes more than five seconds.
