@@ -82,8 +82,8 @@ while the screen is open, are only tested.
 Overflow, that a row exists before it's changed, and the limits on lengths and names. The proofs say
 nothing of a command that fails such a check. On the screen, that key is dropped with a message.
 
-## What nothing can check
+## Limits
 A circuit that closes doesn't vouch for its intermediate sights, which are no part of its error.
 
-A change is saved a fifth of a second after it's made, so a kill or a power cut before that save ends
-loses it. So does a signal during a save that then takes more than five seconds.
+A change is saved a fifth of a second after it's made, so a kill or a power cut before that save
+ends can lose it. So can a signal while the disk holds a save up for more than five seconds.

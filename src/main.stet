@@ -30,6 +30,7 @@ type State { app: App, file: BookFile }
 data Exit { code: u8, signal: SignalKind? = none }
 
 // Nothing else says that the book is saved, or touches its file.
+claim never uses App.new except [load]
 claim never uses App.mark_saved except [save_changes]
 claim never uses files except [book_file.open, BookFile.save]
 
@@ -113,6 +114,7 @@ fn finish(path: Path, edit state: State, exit: Exit) -> u8 {
 fn main() -> u8 {
   claim after run_on_screen(_, _) returned _ { finish called }
   claim after run_on_screen(_, _) failed _ { finish called }
+  claim every finish(_, _, _) returned code { result == code }
 
   options = cli.read<Options>("levelbook") catch e { return cli.report(e) }
   path = options.file.path()
