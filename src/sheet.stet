@@ -25,6 +25,8 @@ pub fn work_out(book: Book) -> List<Line?> {
   for row in reverse 0..found.size {
     invariant every at in 0..row { lines[at] is none }
     invariant every at in row..found.size { lines[at]?.level == found[at] }
+
+    // A row's rules only look at the row below it, so the rows that are done stay right.
     invariant every at in row..found.size { is_worked_out(book, lines, at) }
 
     level = found[row] else continue
