@@ -161,3 +161,10 @@ test "a deleted row comes back with u" {
   _ = screen.press("uu")
   expect screen.app.survey.book == book and screen.app.selected == 7
 }
+
+// A Khmer keyboard's space bar types this.
+test "a zero-width space after a name doesn't make a second channel or point" {
+  var screen = screens.open(book_of([back("BM1", 1500), on_bed("East", 0, 2100)]))
+  _ = screen.press("iBed\r2.2\r40\rEast\u{200b}\r" + "iBed\r2.0\r90\r\r")
+  expect screen.press("fBM1\u{200b}\r1.5\r\r").contains("Drains ← from 90 m to 0 m")
+}
