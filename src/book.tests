@@ -1,3 +1,5 @@
+import ./samples { Padding, back, book_of, on_bed }
+
 fn reading_on(point: Name) -> Reading { Reading { sight: :intermediate, point, staff: 1000 } }
 
 test "readings are inserted, replaced and removed by their row" {
@@ -27,4 +29,15 @@ test "any run of changes can be undone" (original: Book, changes: List<Change>) 
 
   for undo in reverse undos { _ = book.apply(undo) }
   expect book == original
+}
+
+test "nothing unseen around a file's name changes it" (before: Padding, after: Padding) {
+  (start, end) = (samples.unseen(before), samples.unseen(after))
+  var book = Book {
+    known_heights: Map.of_pairs([("{start}BM1{end}", 20_000), ("BM2", 19_000)]),
+    readings: [back("{end}BM1{start}", 1500), on_bed("{start}East{end}", 0, 2100)],
+  }
+
+  book.trim_names()
+  expect book == book_of([back("BM1", 1500), on_bed("East", 0, 2100)])
 }

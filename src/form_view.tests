@@ -1,6 +1,6 @@
 import ./book { Book, Reading, Sight, Station }
 import ./lengths { Millimeters }
-import ./samples { back, book_of, channel_circuit, fore, inter, on_bed }
+import ./samples { Padding, back, book_of, channel_circuit, fore, inter, on_bed }
 import ./screens
 
 const up = "\x1b[A"
@@ -167,4 +167,20 @@ test "a zero-width space after a name doesn't make a second channel or point" {
   var screen = screens.open(book_of([back("BM1", 1500), on_bed("East", 0, 2100)]))
   _ = screen.press("iBed\r2.2\r40\rEast\u{200b}\r" + "iBed\r2.0\r90\r\r")
   expect screen.press("fBM1\u{200b}\r1.5\r\r").contains("Drains ← from 90 m to 0 m")
+}
+
+test "nothing unseen around a field changes what's entered" (before: Padding, after: Padding) {
+  (start, end) = (samples.unseen(before), samples.unseen(after))
+  var screen = screens.open(Book {}, (60, 12))
+  for (key, fields) in [("k", "BM1,20"), ("b", "BM1,1.5,"), ("i", "Bed,2.1,5,East"), ("t", "7")] {
+    _ = screen.press(key + fields.split(',').map(field => "{start}{field}{end}\r").join(""))
+  }
+
+  expect screen.app.survey.book == Book {
+    tolerance: 7,
+    known_heights: Map.of_pairs([("BM1", 20_000)]),
+    readings: [back("BM1", 1500), on_bed("East", 5000, 2100)],
+  }
+
+  expect screen.press("i{start}{end}\r1.5\r\r").contains("Point can't be blank.")
 }

@@ -36,3 +36,15 @@ pub fn channel_circuit(error: Int) -> List<Reading> {
     fore("BM1", 1500 - error),
   ]
 }
+
+// Spaces of several widths, joiners, direction marks, a soft hyphen and a byte-order mark.
+const unseen_chars =
+  " \u{a0}\u{2009}\u{3000}\u{200b}\u{200c}\u{200d}\u{2060}\u{200e}\u{200f}\u{ad}\u{feff}"
+
+pub type Padding = List<u8> where it.size <= 3
+
+// Text that leaves no mark on the screen.
+pub fn unseen(padding: Padding) -> Text {
+  chars = unseen_chars.char_list()
+  padding.map(choice => "{chars[choice % chars.size]}").join("")
+}
