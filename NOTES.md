@@ -29,8 +29,9 @@
 - A corrected point doesn't become a known one by itself. To start a circuit there, enter it with `k`.
 - A row that's out of order is kept, and says what's wrong. It leaves its circuit open, and there
   are no heights until the next backsight on a known point.
-- Names are matched exactly, with their case, once the spaces around them are dropped. That goes for
-  a file's names too, so one that's then blank or known twice makes the file invalid.
+- Names are matched exactly, with their case, once the spaces and invisible characters around them
+  are dropped. That goes for a file's names too, so one that's then blank or known twice makes the
+  file invalid.
 - A staff reading needs a decimal point, so that 1250 isn't taken for meters. It may be negative, for
   a staff that's held upside down. A length that's finer than a millimeter, or beyond 1,000 km, is
   refused.

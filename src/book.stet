@@ -51,7 +51,13 @@ pub fn Book.trim_names(edit self) {
   }
 }
 
-fn trimmed(name: Name) -> Name { Name.of(copy unicode.trim(name)) else fail BadName { name } }
+fn trimmed(name: Name) -> Name { Name.of(copy trim(name)) else fail BadName { name } }
+
+// Drops what can't be seen at either end. A Khmer keyboard's space bar types a zero-width space,
+// which `unicode.trim` would keep.
+pub fn trim(text: Str) -> Str {
+  unicode.trim_where(text, c => c.is_space() or unicode.is_default_ignorable(c))
+}
 
 pub type Change =
   | insert(row: Size, Reading)

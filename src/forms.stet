@@ -1,6 +1,5 @@
 // What's being typed into a dialog, and how it becomes a change to the book.
-import unicode
-import ./book { Book, Change, Name, Reading, Sight, Station }
+import ./book { Book, Change, Name, Reading, Sight, Station, trim }
 import ./lengths { Mistake }
 
 pub table Field | title: Str  | unit: Str {
@@ -86,15 +85,15 @@ fn KnownPointForm.to_change(self, book: Book) -> Change {
   :set_known_height(point, parse(:height, @height, lengths.parse_meters))
 }
 
-pub fn is_blank(typed: Str) -> Bool { unicode.trim(typed).is_empty() }
+pub fn is_blank(typed: Str) -> Bool { trim(typed).is_empty() }
 
 fn parse_name(field: Field, typed: Str, suggestion: Name? = none) -> Name {
-  Name.of(copy unicode.trim(typed)) else suggestion else fail missing(field)
+  Name.of(copy trim(typed)) else suggestion else fail missing(field)
 }
 
 fn parse<T: Plain>(field: Field, typed: Str, parser: fn(Str) -> T fails Mistake) -> T {
   if is_blank(typed) { fail missing(field) }
-  parser(unicode.trim(typed)) catch mistake {
+  parser(trim(typed)) catch mistake {
     fail Complaint { field, message: "{field.title} {mistake.message}." }
   }
 }
