@@ -1,6 +1,6 @@
 import ./book { Book, Reading, Station }
 import ./lengths { Millimeters, Tolerance }
-import ./samples { back, book_of, channel_circuit, fore, inter }
+import ./samples { back, book_of, channel_circuit, fore, inter, on_bed }
 import ./screens { text_of }
 
 // The table's rows, without the border around them.
@@ -152,4 +152,9 @@ test "a circuit's page adds up, as a surveyor would check it" (
 // Few generated circuits are both long and adjusted.
 test "a long circuit's page adds up, for every error up to the tolerance and just beyond" {
   check_page(List.filled(7, Position { back: 1500, bed: 2100, distance: 0 }), each(-11..=11), 10)
+}
+
+test "a long channel name doesn't hide the distance" {
+  book = book_of([back("BM1", 1500), on_bed("North outlet canal", 120_500, 2100)])
+  expect rows_of(book, (200, 24)).lines()[2].cut_text("││").0.contains(" 120.5 m")
 }
