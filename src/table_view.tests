@@ -158,3 +158,21 @@ test "a long channel name doesn't hide the distance" {
   book = book_of([back("BM1", 1500), on_bed("North outlet canal", 120_500, 2100)])
   expect rows_of(book, (200, 24)).lines()[2].cut_text("││").0.contains(" 120.5 m")
 }
+
+type NameLength = Int where 1 <= it <= 40
+
+test "every number in a row is whole, whatever its names, from 80 columns up" (
+  point_length: NameLength,
+  channel_length: NameLength,
+  distance: Millimeters,
+  extra_columns: u8,
+) {
+  // The second letter takes two columns.
+  letter = each("x", "東")
+  station = Station { channel: letter.repeat(channel_length), distance }
+  reading = Reading { ..inter(letter.repeat(point_length), 2100), station }
+  book = book_of([back("BM1", 1500), reading, fore("BM1", 1497)])
+  row = rows_of(book, (80 + Int(extra_columns), 24)).lines()[2].cut_text("││").0
+  numbers = row.words().filter(word => not word.starts_with(letter)).join(" ")
+  expect numbers == "2 2.100 19.400 19.397 {short_meters(distance)} m"
+}
