@@ -21,7 +21,8 @@ table Column | title: Str  | align: ui.Align {
   station    | "Channel"   | :left
 }
 
-data Cell { text: Text = "", style: Style = styles.plain }
+// Where there's too little room, `text` is cut short and `ending` is kept.
+data Cell { text: Text = "", ending: Text = "", style: Style = styles.plain }
 
 const widest_point_name = 12
 
@@ -58,10 +59,20 @@ fn draw_row(widths: [ui.Length], cell_in: fn(Column) -> Cell) {
   ui.row(
     gap: 1,
     () => for column in Column.all {
-      shown = cell_in(column)
-      ui.label(shown.text, style: shown.style, align: column.align, width: widths[Int(column)])
+      draw_cell(cell_in(column), column.align, widths[Int(column)])
     },
   )
+}
+
+fn draw_cell(shown: Cell, align: ui.Align, width: ui.Length) {
+  if shown.ending.is_empty() {
+    return ui.label(shown.text, style: shown.style, align: align, width: width)
+  }
+
+  ui.with_size(width: width, height: :fixed(1), (columns, _) => {
+    room = max(columns - tui.display_width(shown.ending), 0)
+    ui.label(tui.truncate(shown.text, room) + shown.ending, style: shown.style, align: align)
+  })
 }
 
 fn cell(survey: Survey, row: Size, column: Column) -> Cell {
@@ -98,7 +109,8 @@ fn cell(survey: Survey, row: Size, column: Column) -> Cell {
     }
     :corrected if worked is not none => Cell { text: "open", style: styles.pending }
     :station if reading.station is some(station) => Cell {
-      text: "{station.channel} {short_meters(station.distance)} m",
+      text: station.channel,
+      ending: " {short_meters(station.distance)} m",
     }
     :back | :inter | :fore | :telescope | :share | :corrected | :station => Cell {}
   }

@@ -173,6 +173,6 @@ test "every number in a row is whole, whatever its names, from 80 columns up" (
   reading = Reading { ..inter(letter.repeat(point_length), 2100), station }
   book = book_of([back("BM1", 1500), reading, fore("BM1", 1497)])
   row = rows_of(book, (80 + Int(extra_columns), 24)).lines()[2].cut_text("││").0
-  numbers = row.words().filter(word => not word.starts_with(letter)).join(" ")
+  numbers = row.words().filter(word => not word.starts_with(letter) and word != "…").join(" ")
   expect numbers == "2 2.100 19.400 19.397 {short_meters(distance)} m"
 }
