@@ -9,7 +9,7 @@ import server/scenarios {
 import ./book { Book }
 import ./book_file
 import ./main
-import ./samples { back, book_of }
+import ./samples { back, book_of, fore }
 
 fn screen(program: HostProcess) -> Text {
   var pane = tui.Pane.new(80, 24, 0)
@@ -224,5 +224,23 @@ test "whatever fails, the file has a whole book, and the latest one if the exit 
     next = start()
     next.type_text("t7\rq")
     expect next.wait_for_exit(5s) == 0 and saved_book().tolerance == 7
+  })
+}
+
+// Types each group of keys by itself, at a person's pace.
+fn type_slowly(program: HostProcess, groups: [Str]) {
+  for keys in groups {
+    program.type_text(keys)
+    _ = tasks.sleep(300ms)
+  }
+}
+
+test "Esc cancels a dialog during a slow save" with scenarios {
+  with_book(book_of([]), () => {
+    program = start()
+    set_disk_fault(:slow(1s))
+    type_slowly(program, ["bBM1\r1.5\r\r", "i", "\x1b", "f", "BM1\r1.497\r\r", "q"])
+    expect program.wait_for_exit(5m) == 0
+    expect saved_book() == book_of([back("BM1", 1500), fore("BM1", 1497)])
   })
 }
