@@ -10,6 +10,7 @@ import ./book { Book }
 import ./book_file
 import ./main
 import ./samples { back, book_of, fore }
+import ./screens
 
 fn screen(program: HostProcess) -> Text {
   var pane = tui.Pane.new(80, 24, 0)
@@ -242,5 +243,38 @@ test "Esc cancels a dialog during a slow save" with scenarios {
     type_slowly(program, ["bBM1\r1.5\r\r", "i", "\x1b", "f", "BM1\r1.497\r\r", "q"])
     expect program.wait_for_exit(5m) == 0
     expect saved_book() == book_of([back("BM1", 1500), fore("BM1", 1497)])
+  })
+}
+
+// How long each of the disk's operations takes.
+type DiskDelay = Int where 0 <= it <= 2000
+
+fn slow_disk(delay: DiskDelay) {
+  set_disk_fault(:slow(Duration.from_ms(delay)), optional: true)
+}
+
+table Step  | groups: List<Str> {
+  add       | ["b", "BM1\r1.5\r\r"]
+  close     | ["f", "BM1\r1.497\r\r"]
+  wrong_key | ["i", "\x1b"]
+  look_at   | ["e", "\x1b"]
+  help      | ["?", "\x1b"]
+  delete    | ["d"]
+  undo      | ["u"]
+}
+
+type Steps = List<Step> where it.size <= 5
+
+test "the same keys make the same book, however slow the disk" (steps: Steps, delay: DiskDelay)
+    with scenarios {
+  groups = ([Step.add] + steps).flat_map(step => step.groups)
+  var with_no_disk = screens.open(book_of([]), (60, 12))
+  for keys in groups { _ = with_no_disk.press(keys) }
+
+  with_book(book_of([]), () => {
+    program = start()
+    slow_disk(delay)
+    type_slowly(program, groups + ["q"])
+    expect program.wait_for_exit(5m) == 0 and saved_book() == with_no_disk.app.survey.book
   })
 }
