@@ -278,3 +278,13 @@ test "the same keys make the same book, however slow the disk" (steps: Steps, de
     expect program.wait_for_exit(5m) == 0 and saved_book() == with_no_disk.app.survey.book
   })
 }
+
+test "a reading outlives a kill a tenth of a second later" with scenarios {
+  with_book(book_of([]), () => {
+    program = start()
+    program.type_text("bBM1\r1.5\r\r")
+    _ = tasks.sleep(100ms)
+    program.signal(:kill)
+    expect saved_book() == book_of([back("BM1", 1500)])
+  })
+}
