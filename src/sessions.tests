@@ -288,3 +288,35 @@ test "a reading outlives a kill a tenth of a second later" with scenarios {
     expect saved_book() == book_of([back("BM1", 1500)])
   })
 }
+
+// With so few tolerances, a change often goes back to a book that was saved before.
+table Setting | keys: Str {
+  five        | "t5\r"
+  seven       | "t7\r"
+  undo        | "u"
+}
+
+// Each comes with the pause that follows it, in hundredths of a second.
+type Settings = List<(Setting, u8)> where it.size <= 5
+
+fn shows_saved_book(shown: Str) -> Bool { shown.contains("Tolerance {saved_book().tolerance} mm") }
+
+test "what's on the screen is in the file, unless the screen says otherwise" (
+  settings: Settings,
+  delay: DiskDelay,
+) with scenarios {
+  with_book(book_of([]), () => {
+    program = start()
+    slow_disk(delay)
+    for (setting, pause) in settings {
+      program.type_text(setting.keys)
+      _ = tasks.sleep(20ms + 10ms * Int(pause))
+      shown = screen(program)
+      expect shown.contains("Saving…") or shows_saved_book(shown)
+    }
+
+    _ = tasks.sleep(2m)
+    shown = screen(program)
+    expect not shown.contains("Saving…") and shows_saved_book(shown)
+  })
+}
