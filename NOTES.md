@@ -48,5 +48,7 @@
 - Undo goes back as far as the start of this run.
 - A file that isn't a valid book is refused and left alone. One that another program has changed
   since it was opened isn't saved over.
+- A save starts at each change, and the screen says Saving… until the file has the book that's shown.
+  Keys work meanwhile.
 - While a save is failing, the screen says NOT SAVED and it's tried again every 3 seconds. If it
   still fails at the end, the book is printed as JSON and the exit code is 1.

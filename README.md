@@ -67,15 +67,16 @@ These hold for every command, which is a method of `App`. Which key runs which i
 - Once the screen has closed, the book either counts as saved, or is printed with exit code 1.
 
 The proofs of saving stop at the call that writes the file. What it writes, and when it's called
-while the screen is open, are only tested.
+while the screen is open, are only tested. The screen and the task that saves are each proved to
+keep their part. That no older book is written once the screen's counts as saved is only tested.
 
 ## What's only tested
 - **Typing:** reading numbers and names, the suggestions, which row is selected, and what change a
   dialog asks for. Generated commands are compared with a plain model of the book.
-- **Drawing:** the table, the count of flagged circuits, the plot, the gradient, NOT SAVED and all
-  the wording. Generated circuits are read back off the screen and added up.
-- **The file:** loading and saving, with kills, power cuts, signals, a full or failing disk, changes
-  by hand and two copies running.
+- **Drawing:** the table, the count of flagged circuits, the plot, the gradient, Saving…, NOT SAVED
+  and all the wording. Generated circuits are read back off the screen and added up.
+- **The file:** loading and saving, with kills, power cuts, signals, a full, slow or failing disk,
+  changes by hand and two copies running.
 - **Size:** a book of 100,000 readings is run through the built program.
 
 ## What's checked as it runs
@@ -85,5 +86,5 @@ nothing of a command that fails such a check. On the screen, that key is dropped
 ## Limits
 A circuit that closes doesn't vouch for its intermediate sights, which are no part of its error.
 
-A change is saved a fifth of a second after it's made, so a kill or a power cut before that save
-ends can lose it. So can a signal while the disk holds a save up for more than five seconds.
+A kill or a power cut while the screen says Saving… can lose the changes that are being saved. So
+can a signal while the disk holds a save up for more than five seconds.

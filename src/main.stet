@@ -6,10 +6,12 @@ import io
 import json
 import screen_io { ScreenIo }
 import system
+import tasks
 import terminal
 import unix { SignalKind }
 import extra/term_ui as ui
 import ./app { App }
+import ./autosave { Tray, TrayState }
 import ./book_file { BookFile }
 import ./view
 
@@ -21,8 +23,6 @@ Options is cli.Cli { file as "FILE" }
 
 // How long the program has to finish after a signal such as SIGTERM.
 const time_to_stop = 5s
-const save_delay = 200ms
-const retry_delay = 3s
 
 type State { app: App, file: BookFile }
 
@@ -31,7 +31,8 @@ data Exit { code: u8, signal: SignalKind? = none }
 
 // Nothing else says that the book is saved, or touches its file.
 claim never uses App.new except [load]
-claim never uses App.mark_saved except [save_changes]
+claim never uses App.mark_saved except [save_changes, autosave.keep_up]
+claim never uses Tray.report_saved except [autosave.keep_saving]
 claim never uses files except [book_file.open, BookFile.save]
 
 fn load(path: Path) -> State {
@@ -58,27 +59,27 @@ fn save_changes(path: Path, edit state: State) {
   state.app.mark_saved()
 }
 
-// A full disk doesn't stop the survey. The screen says so, and the save is tried again.
-fn autosave(path: Path, edit state: State) {
-  is_due = match state.app.save_state {
-    :saved => false
-    :pending => ui.every("save", save_delay)
-    :failed(_) => ui.every("retry", retry_delay)
-  }
-
-  if is_due { save_changes(path, edit state) }
-}
-
 // Takes over the terminal, runs the view until it ends, and then puts the terminal back.
 fn run_on_screen(path: Path, edit state: State) -> Exit {
-  (ending, signal) = terminal.full_screen(time_to_stop, screen => with ScreenIo = screen.io() {
-    ui.run(edit state, (edit draft, edit provider) => with ui.View = edit provider {
-      view.show(edit draft.app)
-      autosave(path, edit draft)
-    })
+  (ending, signal) = terminal.full_screen(time_to_stop, screen => {
+    with ScreenIo = screen.io(), Tray = TrayState.new() {
+      tasks.cancel_when_with(
+        edit state.file,
+        () => run_view(edit state.app),
+        (edit file) => autosave.keep_saving(path, edit file),
+      )
+    }
   })
 
   Exit { code: exit_code_for(ending), signal }
+}
+
+fn run_view(edit app: App) -> ui.Ending {
+  options = ui.Options { redraw_on: autosave.save_ended }
+  ui.run(edit app, options, (edit draft, edit provider) => with ui.View = edit provider {
+    autosave.keep_up(edit draft)
+    view.show(edit draft)
+  })
 }
 
 table exit_code_for(ending: ui.Ending) -> u8 {

@@ -27,7 +27,11 @@ pub fn show(edit app: App) {
   ui.with_size((columns, _) => table_and_profile(edit app, columns))
 
   if app.save_state is :failed(reason) { ui.text("NOT SAVED: {reason}", style: styles.alarm) }
-  ui.label(app.notice)
+  ui.row(gap: 1, () => {
+    ui.label(app.notice, width: :fill)
+    if app.save_state is :pending { ui.label("Saving…", style: styles.muted) }
+  })
+
   keys(edit app)
   ui.key_help()
   form_view.show(edit app)

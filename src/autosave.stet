@@ -1,0 +1,100 @@
+// Saves the book in a task of its own, so that a slow disk never holds the screen up. Keys that
+// piled up behind a frozen screen would be misread: Esc and then f would be taken for Alt-F.
+import tasks
+import ./app { App, SaveState }
+import ./book_file { BookFile }
+import ./survey { Survey }
+
+const retry_delay = 3s
+
+const offered = tasks.Notify.new()
+
+// The screen is drawn again whenever a save has ended.
+pub const save_ended = tasks.Notify.new()
+
+// The screen leaves its latest book here, and the saving task says what became of it.
+pub shared port Tray = TrayState { offer, take_next, report_saved, report_failed }
+
+pub type TrayState {
+  latest: Frozen<Survey>? = none,
+  in_file: Frozen<Survey>? = none,  // none from the start of a save until one has succeeded
+  failure: Text? = none,
+}
+  // Nothing but the report of a save puts a book down as being in the file.
+  claim every method except [report_saved] { @in_file is none or @in_file == old @in_file }
+
+pub fn TrayState.new() -> TrayState {
+  claim result.in_file is none
+
+  TrayState {}
+}
+
+fn TrayState.is_up_to_date(self) -> Bool {
+  @latest is some(wanted) and @in_file is some(saved) and saved.book == wanted.book
+}
+
+// Returns how the saving of this book stands.
+fn TrayState.offer(edit self, take survey: Frozen<Survey>) -> SaveState {
+  claim (result is :saved) == (@in_file is some(saved) and saved.book == (old survey).book)
+  claim @latest == old survey
+
+  @latest = survey
+  if @is_up_to_date() { return :saved }
+  offered.wake_all()
+  if @failure is some(reason) { :failed(reason) } else { :pending }
+}
+
+fn TrayState.take_next(edit self) -> Frozen<Survey>? {
+  // A book that's being saved over no longer counts as saved, even if an undo brings it back.
+  claim if result is not none { result == @latest and @in_file is none }
+
+  if @is_up_to_date() { return none }
+  @in_file = none
+  @latest
+}
+
+fn TrayState.report_saved(edit self, take survey: Frozen<Survey>) {
+  claim @in_file == old survey
+
+  @in_file = survey
+  @failure = none
+  save_ended.wake_all()
+}
+
+fn TrayState.report_failed(edit self, take reason: Text) {
+  @failure = reason
+  save_ended.wake_all()
+}
+
+// The screen's side, which never waits. Running it again changes nothing, so each pass may.
+pub fn keep_up(edit app: App) {
+  claim identical(app.survey.book, old app.survey.book)
+  claim if app.save_state is :saved and old app.save_state is not :saved {
+    last Tray.offer(shown) returned :saved and identical(shown.book, app.survey.book)
+  }
+
+  if app.save_state is :saved { return }
+  match Tray.offer(app.survey) {
+    :saved => app.mark_saved()
+    :failed(reason) => app.mark_save_failed(reason)
+    :pending => {}
+  }
+}
+
+// Saves the latest book whenever the file lacks it, until the task is canceled. A full disk doesn't
+// stop the survey: the screen says so, and the save is tried again.
+pub fn keep_saving(path: Path, edit file: BookFile) {
+  claim before Tray.report_saved(survey) {
+    last BookFile.save(_, _, saved) returned _ and identical(saved, survey.book)
+  }
+
+  while offered.wait_for_item(() => Tray.take_next()) is :ok(survey) {
+    file.save(path, survey.book) catch e {
+      Tray.report_failed("{e}")
+      _ = tasks.sleep(retry_delay)
+      continue
+    }
+
+    Tray.report_saved(survey)
+  }
+}
