@@ -320,3 +320,29 @@ test "what's on the screen is in the file, unless the screen says otherwise" (
     expect not shown.contains("Saving…") and shows_saved_book(shown)
   })
 }
+
+test "a signal loses nothing, however long the disk holds the save up" with scenarios {
+  with_book(book_of([]), () => {
+    program = start()
+    set_disk_fault(:slow(10s))
+    program.type_text("bBM1\r1.5\r\r")
+    _ = tasks.sleep(1s + 5s * each(0..16))
+    program.signal(:term)
+    expect program.wait_for_exit(10m) == 143
+    expect saved_book() == book_of([back("BM1", 1500)])
+  })
+}
+
+test "an undo back to the saved book is saved, wherever the slow save of its change has got to"
+    with scenarios {
+  with_book(book_of([]), () => {
+    program = start()
+    press(program, "t5\r", "Tolerance 5 mm")
+    _ = tasks.sleep(1s)
+    set_disk_fault(:slow(1s))
+    press(program, "t7\r", "Saving…")
+    _ = tasks.sleep(1s * each(0..8))
+    type_slowly(program, ["u", "q"])
+    expect program.wait_for_exit(5m) == 0 and saved_book().tolerance == 5
+  })
+}
