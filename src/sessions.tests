@@ -346,3 +346,15 @@ test "an undo back to the saved book is saved, wherever the slow save of its cha
     expect program.wait_for_exit(5m) == 0 and saved_book().tolerance == 5
   })
 }
+
+test "a second Ctrl-C doesn't lose a reading that's still being saved" with scenarios {
+  with_book(book_of([]), () => {
+    program = start()
+    set_disk_fault(:slow(2s))
+    type_slowly(program, ["bBM1\r1.5\r\r", "fBM1\r1.497\r\r", "\x03"])
+    program.signal(:int)
+    _ = program.wait_for_exit(1m)
+    entered = book_of([back("BM1", 1500), fore("BM1", 1497)])
+    expect saved_book() == entered or program.terminal_output().contains(json.encode(entered))
+  })
+}
