@@ -1,6 +1,7 @@
 // These tests run whole copies of the program on a simulated machine.
 import json
 import tasks
+import unix { SignalKind }
 import extra/tui
 import server/scenarios {
   HostProcess, becomes_true, consistently, main_host, power_loss, read_file, set_disk_fault,
@@ -356,5 +357,43 @@ test "a second Ctrl-C doesn't lose a reading that's still being saved" with scen
     _ = program.wait_for_exit(1m)
     entered = book_of([back("BM1", 1500), fore("BM1", 1497)])
     expect saved_book() == entered or program.terminal_output().contains(json.encode(entered))
+  })
+}
+
+table Stop  | keys: Str | signal: SignalKind? {
+  quit      | "q"       | none
+  ctrl_c    | "\x03"    | none
+  terminate | ""        | :term
+  interrupt | ""        | :int
+  hang_up   | ""        | :hup
+  abort     | ""        | :quit
+}
+
+fn Stop.send_to(self, program: HostProcess) {
+  if @signal is some(signal) { program.signal(signal) } else { program.type_text(@keys) }
+}
+
+test "however it's told to stop, and then told again, the book is saved or else printed"
+    with scenarios {
+  with_book(book_of([]), () => {
+    program = start()
+    set_disk_fault(:slow(2s))
+    type_slowly(program, ["bBM1\r1.5\r\r", "fBM1\r1.497\r\r"])
+    (first, second) = (each(Stop.all), each(Stop.all))
+    first.send_to(program)
+    _ = tasks.sleep(each(10ms, 300ms, 3s))
+    second.send_to(program)
+
+    entered = book_of([back("BM1", 1500), fore("BM1", 1497)])
+    exit_code = program.wait_for_exit(5m)
+    expect exit_code is not none
+    if exit_code == 1 {
+      expect program.terminal_output().contains(json.encode(entered))
+
+      // The disk works, so only the user can have called the save off.
+      expect second is :ctrl_c | :interrupt
+    } else {
+      expect saved_book() == entered
+    }
   })
 }
