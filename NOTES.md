@@ -52,3 +52,5 @@
   Keys work meanwhile.
 - While a save is failing, the screen says NOT SAVED and it's tried again every 3 seconds. If it
   still fails at the end, the book is printed as JSON and the exit code is 1.
+- Once the screen has closed, the program waits for the last save, and says so after a second. Ctrl-C
+  then gives the save up, as if it had failed. SIGTERM, SIGHUP and SIGQUIT don't.

@@ -66,9 +66,10 @@ These hold for every command, which is a method of `App`. Which key runs which i
   succeeded. Nor does a failed save stop counting as failed until then.
 - Once the screen has closed, the book either counts as saved, or is printed with exit code 1.
 
-The proofs of saving stop at the call that writes the file. What it writes, and when it's called
-while the screen is open, are only tested. The screen and the task that saves are each proved to
-keep their part. That no older book is written once the screen's counts as saved is only tested.
+The proofs of saving stop at the call that writes the file. What it writes, and when it's called,
+are only tested. The screen and the task that saves are each proved to keep their part. That no
+older book is written once the screen's counts as saved is only tested, and so is that no signal
+ends the program before the book is saved or printed.
 
 ## What's only tested
 - **Typing:** reading numbers and names, the suggestions, which row is selected, and what change a

@@ -13,12 +13,21 @@ const offered = tasks.Notify.new()
 pub const save_ended = tasks.Notify.new()
 
 // The screen leaves its latest book here, and the saving task says what became of it.
-pub shared port Tray = TrayState { offer, take_next, report_saved, report_failed }
+pub shared port Tray = TrayState {
+  offer,
+  close,
+  is_closed,
+  has_work,
+  take_next,
+  report_saved,
+  report_failed,
+}
 
 pub type TrayState {
   latest: Frozen<Survey>? = none,
   in_file: Frozen<Survey>? = none,  // none from the start of a save until one has succeeded
   failure: Text? = none,
+  has_last_book: Bool = false,
 }
   // Nothing but the report of a save puts a book down as being in the file.
   claim every method except [report_saved] { @in_file is none or @in_file == old @in_file }
@@ -44,11 +53,21 @@ fn TrayState.offer(edit self, take survey: Frozen<Survey>) -> SaveState {
   if @failure is some(reason) { :failed(reason) } else { :pending }
 }
 
+// Says that no more books will be offered.
+fn TrayState.close(edit self) {
+  @has_last_book = true
+  offered.wake_all()
+}
+
+fn TrayState.is_closed(self) -> Bool { @has_last_book }
+
+fn TrayState.has_work(self) -> Bool { @latest is not none and not @is_up_to_date() }
+
 fn TrayState.take_next(edit self) -> Frozen<Survey>? {
   // A book that's being saved over no longer counts as saved, even if an undo brings it back.
   claim if result is not none { result == @latest and @in_file is none }
 
-  if @is_up_to_date() { return none }
+  if not @has_work() { return none }
   @in_file = none
   @latest
 }
@@ -81,20 +100,34 @@ pub fn keep_up(edit app: App) {
   }
 }
 
-// Saves the latest book whenever the file lacks it, until the task is canceled. A full disk doesn't
-// stop the survey: the screen says so, and the save is tried again.
+// The screen's last word. `keep_saving` then ends, after one more try if the file lacks this book.
+pub fn hand_in(edit app: App) {
+  claim identical(app.survey.book, old app.survey.book)
+
+  keep_up(edit app)
+  Tray.close()
+}
+
+// Saves the latest book whenever the file lacks it. A full disk doesn't stop the survey: the screen
+// says so, and the save is tried again.
 pub fn keep_saving(path: Path, edit file: BookFile) {
   claim before Tray.report_saved(survey) {
     last BookFile.save(_, _, saved) returned _ and identical(saved, survey.book)
   }
 
-  while offered.wait_for_item(() => Tray.take_next()) is :ok(survey) {
-    file.save(path, survey.book) catch e {
-      Tray.report_failed("{e}")
-      _ = tasks.sleep(retry_delay)
-      continue
+  while offered.wait_until(() => Tray.has_work() or Tray.is_closed()) {
+    is_last_try = Tray.is_closed()
+    if Tray.take_next() is some(survey) {
+      file.save(path, survey.book) catch e {
+        Tray.report_failed("{e}")
+        if is_last_try or tasks.is_canceled() { return }
+        _ = offered.wait_until(retry_delay, () => Tray.is_closed())
+        continue
+      }
+
+      Tray.report_saved(survey)
     }
 
-    Tray.report_saved(survey)
+    if is_last_try { return }
   }
 }

@@ -5,6 +5,7 @@ import cli
 import io
 import json
 import screen_io { ScreenIo }
+import sockets { SignalQueue }
 import system
 import tasks
 import terminal
@@ -21,8 +22,11 @@ data Options { file: cli.File }
 
 Options is cli.Cli { file as "FILE" }
 
-// How long the program has to finish after a signal such as SIGTERM.
+// How long the screen has to close after a signal such as SIGTERM.
 const time_to_stop = 5s
+
+// A last save that takes longer than this is announced, and can be called off.
+const patience = 1s
 
 type State { app: App, file: BookFile }
 
@@ -31,8 +35,9 @@ data Exit { code: u8, signal: SignalKind? = none }
 
 // Nothing else says that the book is saved, or touches its file.
 claim never uses App.new except [load]
-claim never uses App.mark_saved except [save_changes, autosave.keep_up]
+claim never uses App.mark_saved except [autosave.keep_up]
 claim never uses Tray.report_saved except [autosave.keep_saving]
+claim never uses BookFile.save except [autosave.keep_saving]
 claim never uses files except [book_file.open, BookFile.save]
 
 fn load(path: Path) -> State {
@@ -41,34 +46,35 @@ fn load(path: Path) -> State {
   State { app: App.new(book), file }
 }
 
-fn save_changes(path: Path, edit state: State) {
-  claim identical(state.app.survey.book, old state.app.survey.book)
-  claim state.app.save_state is not :pending
+// Runs the screen, and saves beside it. The saving goes on after the screen has closed.
+fn work_on(path: Path, edit state: State, signals: SignalQueue) -> Exit {
+  tasks.cancel_when_with(
+    edit state.file,
+    () => {
+      exit = run_on_screen(edit state.app) catch e {
+        Exit { code: io.report(1, "levelbook: can't use the terminal: {e}") }
+      }
 
-  // The book is only marked as saved once this very book has been.
-  claim if state.app.save_state is :saved and old state.app.save_state is not :saved {
-    last BookFile.save(_, _, saved) returned _ and identical(saved, state.app.survey.book)
-  }
+      autosave.hand_in(edit state.app)
+      wait_for_ctrl_c(signals)
+      exit
+    },
+    (edit file) => autosave.keep_saving(path, edit file),
+  )
+}
 
-  if state.app.save_state is :saved { return }
-  state.file.save(path, state.app.survey.book) catch e {
-    state.app.mark_save_failed("{e}")
-    return
-  }
-
-  state.app.mark_saved()
+// This is canceled when the last save ends. Other signals wait for that too, since there may be
+// nobody left to read a printed book.
+fn wait_for_ctrl_c(signals: SignalQueue) {
+  if tasks.sleep(patience) is not :woke { return }
+  io.print_error("levelbook: still saving. Ctrl-C gives up, and prints the book instead.")
+  while signals.next() is some(signal) and signal is not :int {}
 }
 
 // Takes over the terminal, runs the view until it ends, and then puts the terminal back.
-fn run_on_screen(path: Path, edit state: State) -> Exit {
+fn run_on_screen(edit app: App) -> Exit {
   (ending, signal) = terminal.full_screen(time_to_stop, screen => {
-    with ScreenIo = screen.io(), Tray = TrayState.new() {
-      tasks.cancel_when_with(
-        edit state.file,
-        () => run_view(edit state.app),
-        (edit file) => autosave.keep_saving(path, edit file),
-      )
-    }
+    with ScreenIo = screen.io() { run_view(edit app) }
   })
 
   Exit { code: exit_code_for(ending), signal }
@@ -88,24 +94,28 @@ table exit_code_for(ending: ui.Ending) -> u8 {
 }
 
 // However it ended, the readings are either in the file or in front of the user.
-fn finish(path: Path, edit state: State, exit: Exit) -> u8 {
-  claim identical(state.app.survey.book, old state.app.survey.book)
-  claim if state.app.save_state is :saved {
+fn finish(edit app: App, exit: Exit) -> u8 {
+  claim identical(app.survey.book, old app.survey.book)
+  claim if app.save_state is :saved {
     result == exit.code
   } else {
     result == 1
       and Signals.exit_with_signal never called
-      and any Console.print(line) returned _ { line == json.encode(state.app.survey.book) }
+      and any Console.print(line) returned _ { line == json.encode(app.survey.book) }
   }
 
-  save_changes(path, edit state)
-  :failed(reason) = state.app.save_state else {
-    // If a signal stopped the program, it exits by that signal once main has returned.
-    if exit.signal is some(signal) { Signals.exit_with_signal(signal) }
-    return exit.code
+  autosave.keep_up(edit app)
+  reason: Text = match app.save_state {
+    :saved => {
+      // If a signal stopped the program, it exits by that signal once main has returned.
+      if exit.signal is some(signal) { Signals.exit_with_signal(signal) }
+      return exit.code
+    }
+    :failed(why) => why
+    :pending => "the save was called off"
   }
 
-  Console.print(json.encode(state.app.survey.book))
+  Console.print(json.encode(app.survey.book))
   io.report(
     1,
     "levelbook: the book isn't saved, so it's printed above: {system.unquoted_line(reason)}",
@@ -113,17 +123,17 @@ fn finish(path: Path, edit state: State, exit: Exit) -> u8 {
 }
 
 fn main() -> u8 {
-  claim after run_on_screen(_, _) returned _ { finish called }
-  claim after run_on_screen(_, _) failed _ { finish called }
-  claim every finish(_, _, _) returned code { result == code }
+  claim after run_on_screen(_) returned _ { finish called }
+  claim after run_on_screen(_) failed _ { finish called }
+  claim every finish(_, _) returned code { result == code }
 
   options = cli.read<Options>("levelbook") catch e { return cli.report(e) }
   path = options.file.path()
   var state = load(path) catch e { return io.report(1, "levelbook: can't open the book: {e}") }
 
-  exit = run_on_screen(path, edit state) catch e {
-    Exit { code: io.report(1, "levelbook: can't use the terminal: {e}") }
-  }
-
-  finish(path, edit state, exit)
+  // From here on, these signals can't end the program before the book is saved or printed.
+  sockets.receive_signals([:term, :int, :hup, :quit], signals => with Tray = TrayState.new() {
+    exit = work_on(path, edit state, signals)
+    finish(edit state.app, exit)
+  })
 }

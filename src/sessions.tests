@@ -397,3 +397,26 @@ test "however it's told to stop, and then told again, the book is saved or else 
     }
   })
 }
+
+test "a slow last save is announced, and Ctrl-C gives it up and prints the book" with scenarios {
+  with_book(book_of([]), () => {
+    program = start()
+    set_disk_fault(:slow(1h))
+    press(program, "t7\rq", "still saving")
+    program.signal(:int)
+    expect program.wait_for_exit(1s) == 1 and saved_book() == book_of([])
+    expect program.terminal_output().contains(json.encode(Book { ..book_of([]), tolerance: 7 }))
+  })
+}
+
+test "a save that failed is tried once more at the end, with no wait" with scenarios {
+  with_book(book_of([]), () => {
+    program = start()
+    main_host().edit_disk(disk => disk.free_bytes = 0)
+    press(program, "t7\r", "NOT SAVED")
+    main_host().edit_disk(disk => disk.free_bytes = 1 << 30)
+    program.type_text("q")
+    expect program.wait_for_exit(500ms) == 0 and saved_book().tolerance == 7
+    expect not program.terminal_output().contains("still saving")
+  })
+}
