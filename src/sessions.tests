@@ -420,3 +420,14 @@ test "a save that failed is tried once more at the end, with no wait" with scena
     expect not program.terminal_output().contains("still saving")
   })
 }
+
+test "Esc cancels a dialog while the disk doesn't answer" with scenarios {
+  with_book(book_of([]), () => {
+    program = start()
+    set_disk_fault(:stalled("book.json"))
+    type_slowly(program, ["bBM1\r1.5\r\r", "i", "\x1b", "f", "BM1\r1.497\r\r", "q"])
+    set_disk_fault(:ok)
+    expect program.wait_for_exit(5m) == 0
+    expect saved_book() == book_of([back("BM1", 1500), fore("BM1", 1497)])
+  })
+}
