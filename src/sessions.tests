@@ -431,3 +431,40 @@ test "Esc cancels a dialog while the disk doesn't answer" with scenarios {
     expect saved_book() == book_of([back("BM1", 1500), fore("BM1", 1497)])
   })
 }
+
+test "the screen answers every key while the disk doesn't" (steps: Steps) with scenarios {
+  var with_no_disk = screens.open(book_of([]))
+  with_book(book_of([]), () => {
+    program = start()
+    set_disk_fault(:stalled("book.json"))
+    for keys in ([Step.add] + steps).flat_map(step => step.groups) {
+      type_slowly(program, [keys])
+      expect screen(program) == with_no_disk.press(keys)
+    }
+
+    set_disk_fault(:ok)
+    program.type_text("q")
+    expect program.wait_for_exit(5m) == 0 and saved_book() == with_no_disk.app.survey.book
+  })
+}
+
+test "however it's stopped, it waits for a disk that doesn't answer, unless Ctrl-C says not to"
+    with scenarios {
+  with_book(book_of([]), () => {
+    program = start()
+    set_disk_fault(:stalled("book.json"))
+    type_slowly(program, ["bBM1\r1.5\r\r", "fBM1\r1.497\r\r"])
+    each(Stop.all).send_to(program)
+    expect program.wait_for_exit(1h) is none
+
+    entered = book_of([back("BM1", 1500), fore("BM1", 1497)])
+    if each(true, false) {
+      program.signal(:int)
+      expect program.wait_for_exit(1s) == 1
+      expect program.terminal_output().contains(json.encode(entered))
+    } else {
+      set_disk_fault(:ok)
+      expect program.wait_for_exit(5s) is some(code) and code != 1 and saved_book() == entered
+    }
+  })
+}
