@@ -9,6 +9,9 @@
   wrong by any amount, so only corrected heights count.
 - **Should the book be kept?** SPEC.md names no file. A day's readings shouldn't end with the
   program, so it saves them in the one file that the user names.
+- **Should Alt keys work in a field?** They do: Alt-B, Alt-F and Alt-D go by words. A terminal sends
+  them as Esc and a letter, so an Esc and a letter that arrive together don't cancel the dialog. The
+  alternative is always to read two keys, but then Alt-D would cancel it and delete a row.
 
 ## Rules that always hold
 1. Every height follows from a known point and my readings. A reading that can't be traced back to
@@ -47,7 +50,7 @@
 - The table cuts a point's name at 12 columns, and a channel's name to leave room for its distance.
 - Undo goes back as far as the start of this run.
 - A file that isn't a valid book is refused and left alone. One that another program has changed
-  since it was opened isn't saved over.
+  since it was opened isn't saved over, unless it's now a book that this run was trying to save.
 - A save starts at each change, and the screen says Saving… until the file has the book that's shown.
   Keys work meanwhile.
 - While a save is failing, the screen says NOT SAVED and it's tried again every 3 seconds. If it

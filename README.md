@@ -76,8 +76,8 @@ ends the program before the book is saved or printed.
   dialog asks for. Generated commands are compared with a plain model of the book.
 - **Drawing:** the table, the count of flagged circuits, the plot, the gradient, Saving…, NOT SAVED
   and all the wording. Generated circuits are read back off the screen and added up.
-- **The file:** loading and saving, with kills, power cuts, signals, a full, slow or failing disk,
-  changes by hand and two copies running.
+- **The file:** loading and saving, with kills, power cuts, signals, a full, slow, hung or failing
+  disk, changes by hand and two copies running.
 - **Size:** a book of 100,000 readings is run through the built program.
 
 ## What's checked as it runs
@@ -87,5 +87,7 @@ nothing of a command that fails such a check. On the screen, that key is dropped
 ## Limits
 A circuit that closes doesn't vouch for its intermediate sights, which are no part of its error.
 
-A kill or a power cut while the screen says Saving… can lose the changes that are being saved. So
-can a signal while the disk holds a save up for more than five seconds.
+A kill or a power cut while the screen says Saving… can lose the changes that are being saved.
+
+Keys wait for one step of a save, the rename that puts the new file in place. If the disk is slow at
+that, Esc and the key after it can be read as Alt and that key, and the dialog stays open.

@@ -1,12 +1,14 @@
 // Loads and saves a book as JSON.
+import cores
 import io
 import json
+import sha256 { sha256 }
 import ./book { Book }
 
 pub type BookFile {
-  // What the file may hold if nobody else has touched it. A save that fails may still have
-  // replaced it, so then there are two.
-  expected: Frozen<List<List<u8>>>,
+  // The hashes of what the file may hold if nobody else has touched it. A save that fails may still
+  // have replaced it, so then there are several.
+  expected: Set<[u8; 32]>,
 }
 
 pub type ChangedElsewhere {}
@@ -22,26 +24,24 @@ pub fn open(path: Path) -> (BookFile, Book) {
   claim never uses files except [files.read]
 
   contents = io.read(path) catch io.Error { reason: :missing, .. } {
-    return (BookFile { expected: Frozen.of([]) }, Book {})
+    return (BookFile { expected: Set() }, Book {})
   }
 
   book = json.decode_saved<Book>(contents)
-  (BookFile { expected: Frozen.of([contents]) }, book)
+  (BookFile { expected: Set.of([sha256(contents)]) }, book)
 }
 
 // Refuses to replace what someone else has saved since, such as a second copy of this program.
 pub fn BookFile.save(edit self, path: Path, book: Book) {
   contents = encode(book).into_bytes()
-  io.update(path, wait: 2s, found => {
-    var possible: List<List<u8>> = [contents]
-    if found is some(current) {
-      if not @expected.any(ours => ours == current) { fail ChangedElsewhere {} }
-      possible.push(current)
-    }
+  hash = sha256(contents)
+  @expected.add(hash)
 
-    @expected = Frozen.of(possible)
+  // Other threads wait for the disk, or else the screen would have to.
+  cores.without_blocking(() => io.update(path, wait: 2s, found => {
+    if found is some(current) and not @expected.has(sha256(current)) { fail ChangedElsewhere {} }
     contents
-  })
+  }))
 
-  @expected = Frozen.of([contents])
+  @expected = Set.of([hash])
 }

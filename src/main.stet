@@ -22,8 +22,9 @@ data Options { file: cli.File }
 
 Options is cli.Cli { file as "FILE" }
 
-// How long the screen has to close after a signal such as SIGTERM.
-const time_to_stop = 5s
+// How long the screen has to close after a signal such as SIGTERM. A save's rename holds it up, and
+// with any limit, a slow one would have the program killed with its book unsaved.
+const time_to_stop = forever
 
 // A last save that takes longer than this is announced, and can be called off.
 const patience = 1s
