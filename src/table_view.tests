@@ -176,3 +176,13 @@ test "every number in a row is whole, whatever its names, from 80 columns up" (
   numbers = row.words().filter(word => not word.starts_with(letter) and word != "…").join(" ")
   expect numbers == "2 2.100 19.400 19.397 {short_meters(distance)} m"
 }
+
+test "a long point name doesn't cut the distance short on a site whose datum is 1,000 m" {
+  reading = Reading { ..on_bed("East", 1_234_567, -2100), point: "Gopura lintel" }
+  book = Book {
+    known_heights: Map.of_pairs([("BM1", 1_000_000)]),
+    readings: [back("BM1", 1500), reading, fore("BM1", 1490)],
+  }
+
+  expect rows_of(book, (116, 24)).lines()[2].cut_text("││").0.contains(" 1234.567 m")
+}
