@@ -186,3 +186,28 @@ test "a long point name doesn't cut the distance short on a site whose datum is 
 
   expect rows_of(book, (116, 24)).lines()[2].cut_text("││").0.contains(" 1234.567 m")
 }
+
+// With a large enough number in every column, some won't fit whatever the names are.
+test "a row with long names shows the numbers that it would with short ones" (
+  datum: Millimeters,
+  staff: i16,
+  distance: Millimeters,
+  is_beside_profile: Bool,
+  scrolls: Bool,
+) {
+  set_time_limit(120s)
+  numbers = ["x", "x".repeat(20)].map(name => {
+    reading = Reading { ..on_bed(name, distance, staff), point: name }
+    book = Book {
+      known_heights: Map.of_pairs([("BM1", datum)]),
+      readings: [back("BM1", 1500), reading, fore("BM1", 1490)]
+        + List.filled(if scrolls { 7 } else { 0 }, back("BM1", 1500)),
+    }
+
+    var screen = screens.open(book, (if is_beside_profile { 116 } else { 80 }, 16))
+    row = screen.press("\x1b[H").lines()[4].split_text("│").get(1) else panic("it has a border")
+    row.words().filter(word => word.bytes.any(byte => byte.is_digit())).map(word => copy word)
+  })
+
+  expect numbers[0] == numbers[1]
+}
