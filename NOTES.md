@@ -47,7 +47,8 @@
   used, and with a tolerance of 0 it takes 1 mm.
 - The profile is that of the selected row's channel, or else the nearest one above. It's drawn at
   least five tolerances tall, so that noise doesn't look like a slope.
-- The table cuts a point's name at 12 columns, and a channel's name to leave room for its distance.
+- The table cuts names before numbers: a channel's first, and then a point's, from 12 columns down
+  to 5. A number that still doesn't fit ends in an ellipsis.
 - Undo goes back as far as the start of this run.
 - A file that isn't a valid book is refused and left alone. One that another program has changed
   since it was opened isn't saved over, unless it's now a book that this run was trying to save.

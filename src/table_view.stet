@@ -25,39 +25,62 @@ table Column | title: Str  | align: ui.Align {
 data Cell { text: Text = "", ending: Text = "", style: Style = styles.plain }
 
 const widest_point_name = 12
+const column_gap = 1
+const scroll_bar = 1
 
 // Returns the row that's selected now.
 pub fn show(survey: Survey, selected: Size) -> Size {
   // Columns are as wide as the rows within a screen of the selection need.
   count = survey.book.readings.size
   nearby = (max(selected - 200, 0), min(selected + 200, count))
-  widths = Column.all.map(column => width_of(survey, column, nearby.0, nearby.1))
+  needs = Column.all.map(column => width_of(survey, column, nearby.0, nearby.1))
 
-  draw_row(widths, column => Cell { text: column.title, style: styles.strong })
-  ui.list("readings", count, selected, row => {
-    draw_row(widths, column => cell(survey, row, column))
-    if remark(survey, row) is some(note) {
-      ui.row(() => {
-        ui.label("", width: widths[0])
-        ui.text(" └ {note.text}", style: note.style, width: :fill)
-      })
+  var now_selected = selected
+  ui.with_size((columns, _) => {
+    widths = fit(needs, columns)
+    draw_row(widths, column => Cell { text: column.title, style: styles.strong })
+    now_selected = ui.list("readings", count, selected, row => {
+      draw_row(widths, column => cell(survey, row, column))
+      if remark(survey, row) is some(note) {
+        ui.row(() => {
+          ui.label("", width: widths[0])
+          ui.text(" └ {note.text}", style: note.style, width: :fill)
+        })
+      }
+    })
+  })
+
+  now_selected
+}
+
+// The Channel column only needs room for its distances.
+fn width_of(survey: Survey, column: Column, from: Size, to: Size) -> Int {
+  var widest = column.title.size
+  for row in from..to {
+    shown = cell(survey, row, column)
+    widest =
+      max(widest, tui.display_width(if column is :station { shown.ending } else { shown.text }))
+  }
+
+  widest
+}
+
+// Names give way to numbers: the points get what those leave, and the channels get the rest.
+fn fit(needs: [Int], columns: Size) -> List<ui.Length> {
+  spare = columns - scroll_bar - column_gap * (needs.size - 1) - needs.sum()
+  Column.all.map(column => {
+    need = needs[Int(column)]
+    match column {
+      :point => :fixed(min(need, (need + spare).clamp(column.title.size, widest_point_name)))
+      :station => :fill
+      else => :fixed(need)
     }
   })
 }
 
-fn width_of(survey: Survey, column: Column, from: Size, to: Size) -> ui.Length {
-  if column is :station { return :fill }
-  var widest = column.title.size
-  for row in from..to {
-    widest = max(widest, tui.display_width(cell(survey, row, column).text))
-  }
-
-  :fixed(if column is :point { min(widest, widest_point_name) } else { widest })
-}
-
 fn draw_row(widths: [ui.Length], cell_in: fn(Column) -> Cell) {
   ui.row(
-    gap: 1,
+    gap: column_gap,
     () => for column in Column.all {
       draw_cell(cell_in(column), column.align, widths[Int(column)])
     },
