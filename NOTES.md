@@ -9,6 +9,12 @@
   wrong by any amount, so only corrected heights count.
 - **Should the book be kept?** SPEC.md names no file. A day's readings shouldn't end with the
   program, so it saves them in the one file that the user names.
+- **May it write a second file when the book can't be saved?** It doesn't, and prints the book
+  instead. That's no help if the terminal has been closed, where a copy in another folder would be.
+- **Should an intermediate sight on a known point be checked?** It isn't, so one that's far from the
+  known height flags nothing. The alternative is a warning under that row.
+- **Should names that only look alike be one name?** They aren't: East and east are two channels, and
+  so are two that differ by an invisible character in the middle, as Khmer ones easily can.
 - **Should Alt keys work in a field?** They do: Alt-B, Alt-F and Alt-D go by words. A terminal sends
   them as Esc and a letter, so an Esc and a letter that arrive together don't cancel the dialog. The
   alternative is always to read two keys, but then Alt-D would cancel it and delete a row.

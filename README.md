@@ -88,6 +88,7 @@ nothing of a command that fails such a check. On the screen, that key is dropped
 A circuit that closes doesn't vouch for its intermediate sights, which are no part of its error.
 
 A kill or a power cut while the screen says Saving… can lose the changes that are being saved.
+Closing the terminal while it says NOT SAVED loses them too, unless the last try succeeds.
 
 Keys wait for one step of a save, the rename that puts the new file in place. If the disk is slow at
 that, Esc and the key after it can be read as Alt and that key, and the dialog stays open.
