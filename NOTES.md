@@ -1,14 +1,6 @@
 # Notes
 
 ## Open questions
-- **What is the team's tolerance?** SPEC.md gives no figure. It's taken to be one number of
-  millimeters for the whole book, whatever a circuit's length. A new book starts at 10 mm.
-- **Which height difference decides the flow?** It's taken to be the one between the channel's two
-  ends, and not a line fitted through all its points.
-- **May a circuit that's open or flagged decide the flow?** SPEC.md doesn't say. Its heights may be
-  wrong by any amount, so only corrected heights count.
-- **Should the book be kept?** SPEC.md names no file. A day's readings shouldn't end with the
-  program, so it saves them in the one file that the user names.
 - **May it write a second file when the book can't be saved?** It doesn't, and prints the book
   instead. That's no help if the terminal has been closed, where a copy in another folder would be.
 - **Should an intermediate sight on a known point be checked?** It isn't, so one that's far from the
@@ -31,6 +23,8 @@
    if the book couldn't be saved.
 
 ## Other rules
+- The tolerance is one number of millimeters for the whole book, whatever a circuit's length. A new
+  book starts at 10 mm.
 - The closing error is the measured height less the known one. An error of exactly the tolerance is
   adjusted, and a fall of exactly the tolerance has a direction.
 - A circuit starts at every backsight on a known point, and closes at a foresight on any known
@@ -46,6 +40,9 @@
   refused.
 - A blank Point is only filled in for a backsight: with the foresight's point just above it, or else
   the only known one. A blank Channel is the nearest one above.
+- A channel's two ends decide its flow, and not a line fitted through all its points.
+- Only corrected heights count for the flow. Those of an open or flagged circuit may be wrong by any
+  amount.
 - A channel's ends are its least and greatest distances that have a corrected height. If an end was
   read more than once, the fall is that of the pair of readings that falls least.
 - If the bed between the ends is above the upper one by the tolerance or more, the direction comes
@@ -56,6 +53,7 @@
 - The table cuts names before numbers: a channel's first, and then a point's, from 12 columns down
   to 5. A number that still doesn't fit ends in an ellipsis.
 - Undo goes back as far as the start of this run.
+- The book is saved in the file that the user names.
 - A file that isn't a valid book is refused and left alone. One that another program has changed
   since it was opened isn't saved over, unless it's now a book that this run was trying to save.
 - A save starts at each change, and the screen says Saving… until the file has the book that's shown.
