@@ -1,6 +1,9 @@
 import ./book { Book, Reading, Sight, Station }
+import ./channel
 import ./lengths { Millimeters }
-import ./samples { Padding, back, book_of, channel_circuit, fore, inter, on_bed }
+import ./samples {
+  Padding, back, book_of, channel_circuit, closing_keys, fore, inter, on_bed, site,
+}
 import ./screens
 
 const up = "\x1b[A"
@@ -183,4 +186,12 @@ test "nothing unseen around a field changes what's entered" (before: Padding, af
   }
 
   expect screen.press("i{start}{end}\r1.5\r\r").contains("Point can't be blank.")
+}
+
+test "a zero-width space inside a name doesn't split a channel, but case and spaces do" {
+  (name, channels) = each(("Ea\u{200b}st", 1), ("east", 2), ("Ea st", 2))
+  var screen = screens.open(site())
+  shown = screen.press("iC\r2.300\r80\r{name}\r" + "iD\r2.250\r120\r\r" + closing_keys)
+  expect channel.names(screen.app.survey.book).size == channels
+  expect shown.contains("Drains → from 0 m to 120 m, falling 150 mm (1 in 800).") == (channels == 1)
 }

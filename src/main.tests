@@ -3,7 +3,8 @@ import sockets { FakeSignals }
 import system { FakeDisk, FakeEnv, FakeLog, FakeStdin, FakeStdout }
 import unix { FakeTerminal }
 import ./book { Book }
-import ./samples { back, book_of, on_bed }
+import ./samples { back, book_of, closed_site, on_bed, site }
+import ./screens
 
 with Env = FakeEnv { vars: Map(), arguments: ["book.json"] },
   Fs, Disk, FileInfo, FileControl = FakeDisk.new(),
@@ -71,6 +72,33 @@ test "a name in the file that's only spaces, or is known twice without them, is 
   Fs.files["book.json"] = copy contents.bytes
   expect main() == 1 and Fs.files["book.json"] == contents
   expect Log.lines.any(line => line.contains("is blank or is known twice"))
+}
+
+test "a zero-width space inside a name in the file doesn't split a channel" {
+  run_as_written()
+  var book = closed_site()
+  book.readings.insert(3, on_bed("Ea\u{200b}st", 80_000, 2300))
+  book.readings.insert(4, on_bed("Ea\u{200b}st", 120_000, 2250))
+  Fs.files["book.json"] = book_file.encode(book).into_bytes()
+  expect screens.text_of(load("book.json").app.survey.book)
+    .contains("Drains → from 0 m to 120 m, falling 150 mm (1 in 800).")
+}
+
+test "a file that knows a point twice opens if the heights agree, and is otherwise refused" {
+  run_as_written()
+  var book = site()
+  height = each(20_000, 20_001)
+  book.known_heights[each("B\u{200b}M1", "BM1 ")] = height
+  contents = book_file.encode(book)
+  Fs.files["book.json"] = copy contents.bytes
+  if height == 20_000 {
+    expect load("book.json").app.survey.book == site()
+  } else {
+    Stdin.after(2s, "q")
+    expect main() == 1 and Log.lines.any(line => line.contains("BM1"))
+  }
+
+  expect Fs.files["book.json"] == contents
 }
 
 test "the last change is saved, however soon and however the program ends" {

@@ -37,6 +37,25 @@ pub fn channel_circuit(error: Int) -> List<Reading> {
   ]
 }
 
+// The book that a survey of the channel East has got to before its circuit is closed.
+pub fn site() -> Book {
+  Book {
+    known_heights: Map.of_pairs([("BM1", 20_000)]),
+    readings: [
+      back("BM1", 1500),
+      Reading { ..on_bed("East", 0, 2100), point: "A" },
+      Reading { ..on_bed("East", 40_000, 2200), point: "B" },
+    ],
+  }
+}
+
+// Closes the circuit in `site`, with an error of +3 mm.
+pub const closing_keys = "fBM1\r1.497\r\r"
+
+pub fn closed_site() -> Book {
+  Book { ..site(), readings: site().readings + [fore("BM1", 1497)] }
+}
+
 // Spaces of several widths, joiners, direction marks, a soft hyphen and a byte-order mark.
 const unseen_chars =
   " \u{a0}\u{2009}\u{3000}\u{200b}\u{200c}\u{200d}\u{2060}\u{200e}\u{200f}\u{ad}\u{feff}"
