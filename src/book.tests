@@ -1,4 +1,4 @@
-import ./samples { Padding, back, book_of, on_bed }
+import ./samples { Padding, Slips, Word, back, book_of, on_bed, with_slips }
 
 fn reading_on(point: Name) -> Reading { Reading { sight: :intermediate, point, staff: 1000 } }
 
@@ -40,4 +40,47 @@ test "nothing unseen around a file's name changes it" (before: Padding, after: P
 
   book.trim_names()
   expect book == book_of([back("BM1", 1500), on_bed("East", 0, 2100)])
+}
+
+test "a file's names are what can be seen of them" (
+  word: Word,
+  known: Slips,
+  point: Slips,
+  bed: Slips,
+) {
+  name = word.spelling
+  var book = Book {
+    known_heights: Map.of_pairs([(with_slips(name, known), 20_000)]),
+    readings: [back(with_slips(name, point), 1500), on_bed(with_slips(name, bed), 0, 2100)],
+  }
+
+  book.trim_names()
+  expect book == Book {
+    known_heights: Map.of_pairs([(name, 20_000)]),
+    readings: [back(name, 1500), on_bed(name, 0, 2100)],
+  }
+}
+
+test "a file is refused exactly when it gives one point two heights" (
+  entries: List<(Word, Slips, Bool)>,
+) {
+  var book = Book {}, meant = Map<Name, Word>()
+  for (word, slips, is_higher) in entries {
+    name = with_slips(word.spelling, slips)
+    book.known_heights[name] = if is_higher { 20_001 } else { 20_000 }
+    meant[name] = word
+  }
+
+  var seen = Book {}, clashes = List<Name>()
+  for name, height in book.known_heights {
+    point: Name = meant[name].spelling
+    if seen.known_heights.get_or_insert(point, height) != height { clashes.push(point) }
+  }
+
+  book.trim_names() catch e {
+    expect clashes.has(e.name)
+    return
+  }
+
+  expect clashes.is_empty() and book == seen
 }

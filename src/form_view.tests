@@ -2,7 +2,8 @@ import ./book { Book, Reading, Sight, Station }
 import ./channel
 import ./lengths { Millimeters }
 import ./samples {
-  Padding, back, book_of, channel_circuit, closing_keys, fore, inter, on_bed, site,
+  Padding, Slips, Word, with_slips, back, book_of, channel_circuit, closing_keys, fore, inter,
+  on_bed, site,
 }
 import ./screens
 
@@ -194,4 +195,20 @@ test "a zero-width space inside a name doesn't split a channel, but case and spa
   shown = screen.press("iC\r2.300\r80\r{name}\r" + "iD\r2.250\r120\r\r" + closing_keys)
   expect channel.names(screen.app.survey.book).size == channels
   expect shown.contains("Drains → from 0 m to 120 m, falling 150 mm (1 in 800).") == (channels == 1)
+}
+
+test "a name that's typed is what can be seen of it" (
+  word: Word,
+  known: Slips,
+  point: Slips,
+  bed: Slips,
+) {
+  name = word.spelling
+  var screen = screens.open(Book {}, (60, 12))
+  _ = screen.press("k{with_slips(name, known)}\r20\r")
+  _ = screen.press("b{with_slips(name, point)}\r1.5\r5\r{with_slips(name, bed)}\r")
+  expect screen.app.survey.book == Book {
+    known_heights: Map.of_pairs([(name, 20_000)]),
+    readings: [Reading { ..back(name, 1500), station: Station { channel: name, distance: 5000 } }],
+  }
 }

@@ -1,4 +1,5 @@
 // Books for the other modules' tests.
+import unicode
 import ./book { Book, Name, Reading, Station }
 import ./lengths { Millimeters }
 
@@ -66,4 +67,32 @@ pub type Padding = List<u8> where it.size <= 3
 pub fn unseen(padding: Padding) -> Text {
   chars = unseen_chars.char_list()
   padding.map(choice => "{chars[choice % chars.size]}").join("")
+}
+
+// Each is a place in a name, and a choice among all of Unicode's invisible characters.
+pub type Slips = List<(u8, u16)> where it.size <= 4
+
+// Returns the name with invisible characters put into it.
+pub fn with_slips(name: Str, slips: Slips) -> Name {
+  bounds = unicode.property_ranges("Default_Ignorable_Code_Point") else panic("it's a property")
+  ranges = bounds.chunks(2).list()
+  var chars = name.char_list()
+  for (place, choice) in slips {
+    range = ranges[choice % ranges.size]
+    code = range[0] + choice / ranges.size % (range[1] - range[0] + 1)
+    chars.insert(place % (chars.size + 1), Char.of(u32(code)) else panic("it's a character"))
+  }
+
+  chars.map(c => "{c}").join("")
+}
+
+// These are all different names.
+pub table Word | spelling: Str {
+  plain        | "East"
+  lowercase    | "east"
+  spaced       | "Ea st"
+  widely       | "Ea  st"
+  no_break     | "Ea\u{a0}st"
+  accented     | "Ea\u{301}st"
+  khmer        | "ប្រឡាយ"
 }
