@@ -5,8 +5,6 @@
   instead. That's no help if the terminal has been closed, where a copy in another folder would be.
 - **Should an intermediate sight on a known point be checked?** It isn't, so one that's far from the
   known height flags nothing. The alternative is a warning under that row.
-- **Should names that only look alike be one name?** They aren't: East and east are two channels, and
-  so are two that differ by an invisible character in the middle, as Khmer ones easily can.
 - **Should Alt keys work in a field?** They do: Alt-B, Alt-F and Alt-D go by words. A terminal sends
   them as Esc and a letter, so an Esc and a letter that arrive together don't cancel the dialog. The
   alternative is always to read two keys, but then Alt-D would cancel it and delete a row.
@@ -21,6 +19,7 @@
    is never said to run uphill or along a level bed.
 5. No reading that I've entered is lost or changed behind my back. I can undo a slip, and I'm told
    if the book couldn't be saved.
+6. Names that differ only by invisible characters are one name.
 
 ## Other rules
 - The tolerance is one number of millimeters for the whole book, whatever a circuit's length. A new
@@ -32,9 +31,10 @@
 - A corrected point doesn't become a known one by itself. To start a circuit there, enter it with `k`.
 - A row that's out of order is kept, and says what's wrong. It leaves its circuit open, and there
   are no heights until the next backsight on a known point.
-- Names are matched exactly, with their case, once the spaces and invisible characters around them
-  are dropped. That goes for a file's names too, so one that's then blank or known twice makes the
-  file invalid.
+- Names are matched exactly, with their case and the spaces inside them, once the spaces around them
+  and the invisible characters anywhere in them are dropped. Invisible means what Unicode calls
+  default-ignorable. That goes for a file's names too. A file that then has a blank name, or gives one
+  point two heights, is invalid. If the heights agree, the point is known once.
 - A staff reading needs a decimal point, so that 1250 isn't taken for meters. It may be negative, for
   a staff that's held upside down. A length that's finer than a millimeter, or beyond 1,000 km, is
   refused.

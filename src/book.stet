@@ -29,29 +29,42 @@ pub Book is Json {
   known_heights as "known_heights_mm"
 }
 
-pub type BadName { name: Text }
+pub type BadName = blank | two_heights(point: Name)
 
 BadName is Shown {
   fn text(self) -> LogLine {
-    "without its spaces, the name {@name} is blank or is known twice"
+    match self {
+      :blank => "a name has only spaces or invisible characters"
+      :two_heights(point) => "the point {point} is known twice, at different heights"
+    }
   }
 }
 
 // A book may have been written by hand, and "East " would otherwise be a second channel.
-pub fn Book.trim_names(edit self) {
+pub fn Book.clean_names(edit self) {
   for name, height in replace(edit @known_heights, Map()) {
-    point = trimmed(name)
-    if @known_heights.has(point) { fail BadName { name: point } }
-    @known_heights[point] = height
+    point = cleaned(name)
+    if @known_heights.get_or_insert(point, height) != height { fail BadName.two_heights(point) }
   }
 
   for edit reading in @readings {
-    reading.point = trimmed(reading.point)
-    if edit reading.station is some(station) { station.channel = trimmed(station.channel) }
+    reading.point = cleaned(reading.point)
+    if edit reading.station is some(station) { station.channel = cleaned(station.channel) }
   }
 }
 
-fn trimmed(name: Name) -> Name { Name.of(copy trim(name)) else fail BadName { name } }
+fn cleaned(name: Name) -> Name { name_in(name) else fail BadName.blank }
+
+// What can be seen of a name, or none if that's nothing. Every name comes through here, whether it
+// was typed or is in a file.
+pub fn name_in(text: Str) -> Name? {
+  var seen = ""
+  for c in trim(text).chars {
+    if not unicode.is_default_ignorable(c) { seen.push_char(c) }
+  }
+
+  Name.of(seen)
+}
 
 // Drops what can't be seen at either end. A Khmer keyboard's space bar types a zero-width space,
 // which `unicode.trim` would keep.

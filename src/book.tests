@@ -38,7 +38,7 @@ test "nothing unseen around a file's name changes it" (before: Padding, after: P
     readings: [back("{end}BM1{start}", 1500), on_bed("{start}East{end}", 0, 2100)],
   }
 
-  book.trim_names()
+  book.clean_names()
   expect book == book_of([back("BM1", 1500), on_bed("East", 0, 2100)])
 }
 
@@ -54,7 +54,7 @@ test "a file's names are what can be seen of them" (
     readings: [back(with_slips(name, point), 1500), on_bed(with_slips(name, bed), 0, 2100)],
   }
 
-  book.trim_names()
+  book.clean_names()
   expect book == Book {
     known_heights: Map.of_pairs([(name, 20_000)]),
     readings: [back(name, 1500), on_bed(name, 0, 2100)],
@@ -77,8 +77,8 @@ test "a file is refused exactly when it gives one point two heights" (
     if seen.known_heights.get_or_insert(point, height) != height { clashes.push(point) }
   }
 
-  book.trim_names() catch e {
-    expect clashes.has(e.name)
+  book.clean_names() catch e {
+    expect e is :two_heights(point) and clashes.has(point)
     return
   }
 

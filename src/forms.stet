@@ -1,5 +1,5 @@
 // What's being typed into a dialog, and how it becomes a change to the book.
-import ./book { Book, Change, Name, Reading, Sight, Station, trim }
+import ./book { Book, Change, Name, Reading, Sight, Station, name_in, trim }
 import ./lengths { Mistake }
 
 pub table Field | title: Str  | unit: Str {
@@ -88,7 +88,7 @@ fn KnownPointForm.to_change(self, book: Book) -> Change {
 pub fn is_blank(typed: Str) -> Bool { trim(typed).is_empty() }
 
 fn parse_name(field: Field, typed: Str, suggestion: Name? = none) -> Name {
-  Name.of(copy trim(typed)) else suggestion else fail missing(field)
+  name_in(typed) else suggestion else fail missing(field)
 }
 
 fn parse<T: Plain>(field: Field, typed: Str, parser: fn(Str) -> T fails Mistake) -> T {

@@ -43,7 +43,7 @@ claim never uses files except [book_file.open, BookFile.save]
 
 fn load(path: Path) -> State {
   var (file, book) = book_file.open(path)
-  book.trim_names()
+  book.clean_names()
   State { app: App.new(book), file }
 }
 

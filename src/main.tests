@@ -62,16 +62,16 @@ test "the spaces around a name in the file are dropped, as they are when it's ty
   expect main() == 0 and Fs.files["book.json"] == by_hand
 }
 
-test "a name in the file that's only spaces, or is known twice without them, is refused" {
+test "a name in the file that's only spaces, or has two heights without them, is refused" {
   run_as_written()
-  contents = each(
-    `{"known_heights_mm":{"BM1":1,"BM1 ":2}}`,
-    `{"known_heights_mm":{" ":1}}`,
-    `{"readings":[{"sight":"backsight","point":" ","staff_mm":1}]}`,
+  (contents, reason) = each(
+    (`{"known_heights_mm":{"BM1":1,"BM1 ":2}}`, "BM1 is known twice"),
+    (`{"known_heights_mm":{" ":1}}`, "a name has only spaces"),
+    (`{"readings":[{"sight":"backsight","point":" ","staff_mm":1}]}`, "a name has only spaces"),
   )
   Fs.files["book.json"] = copy contents.bytes
   expect main() == 1 and Fs.files["book.json"] == contents
-  expect Log.lines.any(line => line.contains("is blank or is known twice"))
+  expect Log.lines.any(line => line.contains(reason))
 }
 
 test "a zero-width space inside a name in the file doesn't split a channel" {
