@@ -10,7 +10,7 @@ import server/scenarios {
 import ./book { Book }
 import ./book_file
 import ./main
-import ./samples { back, book_of, fore }
+import ./samples { back, book_of, closed_site, closing_keys, fore, site }
 import ./screens
 
 fn screen(program: HostProcess) -> Text {
@@ -466,5 +466,24 @@ test "however it's stopped, it waits for a disk that doesn't answer, unless Ctrl
       set_disk_fault(:ok)
       expect program.wait_for_exit(5s) is some(code) and code != 1 and saved_book() == entered
     }
+  })
+}
+
+test "Esc and f that arrive together start a foresight, whatever was open" with scenarios {
+  with_book(site(), () => {
+    program = start()
+    type_slowly(program, [each("i", "e", "?", ""), "\x1bf", "BM1\r1.497\r\r"])
+    expect saved_book() == closed_site() and screen(program).contains("Closing error +3 mm")
+  })
+}
+
+test "of Esc and a d or a u that arrive together, only the Esc counts" with scenarios {
+  with_book(site(), () => {
+    program = start()
+    type_slowly(program, [closing_keys, each("e", "?", ""), "\x1b" + each("d", "u")])
+    expect saved_book() == closed_site() and not screen(program).contains("Esc")
+
+    type_slowly(program, ["d"])
+    expect saved_book() == site()
   })
 }
