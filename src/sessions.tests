@@ -487,3 +487,62 @@ test "of Esc and a d or a u that arrive together, only the Esc counts" with scen
     expect saved_book() == site()
   })
 }
+
+test "any key that arrives with Esc does what it would after a pause, except d and u"
+    with scenarios {
+  key = each(List.filled_by(96, at => "{Char(u8(0x20 + at))}") + ["\r", "\x1b[A", "ក"])
+  with_book(site(), () => {
+    program = start()
+    var one_by_one = screens.open(site())
+    for opening in [closing_keys, "e", "?"] {
+      type_slowly(program, [opening, "\x1b" + key])
+      for keys in [opening, "\x1b", if key == "d" or key == "u" { "" } else { key }] {
+        _ = one_by_one.press(keys)
+      }
+
+      if one_by_one.session.has_quit() {
+        expect program.wait_for_exit(1s) == 0
+        return
+      }
+
+      // Nothing saves the book on that screen.
+      one_by_one.app.mark_saved()
+      expect screen(program) == one_by_one.press("")
+      type_slowly(program, ["\x1b"])
+      _ = one_by_one.press("\x1b")
+    }
+  })
+}
+
+// How long after one group of keys the next one arrives.
+table Gap  | time: Duration {
+  together | 0s
+  hurried  | 10ms
+  paused   | 300ms
+}
+
+// A step has two groups at most, and this has the gap before each.
+type TimedSteps = List<(Step, Gap, Gap)> where it.size <= 6
+
+test "the same keys make the same book, however they're bunched in time" (steps: TimedSteps)
+    with scenarios {
+  with_book(site(), () => {
+    program = start()
+    var one_by_one = screens.open(site(), (60, 12)), bunch = "", follows_escape = false
+    for (step, first_gap, second_gap) in steps {
+      for index, keys in step.groups {
+        gap = if index == 0 { first_gap } else { second_gap }
+        if gap is not :together { program.type_text(replace(edit bunch, "")) }
+        _ = tasks.sleep(gap.time)
+        bunch.add(keys)
+
+        is_dropped = follows_escape and gap is not :paused and step is :delete | :undo
+        if not is_dropped { _ = one_by_one.press(keys) }
+        follows_escape = keys == "\x1b"
+      }
+    }
+
+    program.type_text(bunch + "q")
+    expect program.wait_for_exit(5s) == 0 and saved_book() == one_by_one.app.survey.book
+  })
+}
