@@ -5,9 +5,10 @@
   instead. That's no help if the terminal has been closed, where a copy in another folder would be.
 - **Should an intermediate sight on a known point be checked?** It isn't, so one that's far from the
   known height flags nothing. The alternative is a warning under that row.
-- **Should Alt keys work in a field?** They do: Alt-B, Alt-F and Alt-D go by words. A terminal sends
-  them as Esc and a letter, so an Esc and a letter that arrive together don't cancel the dialog. The
-  alternative is always to read two keys, but then Alt-D would cancel it and delete a row.
+- **Is one more exception to rule 7 acceptable?** Esc, then `[` or a capital `O` or `P`, and then a
+  third key, all arriving together, can be exactly what a terminal sends for an arrow, a function key
+  or a reply. They're still read that way, or else the arrows wouldn't work. None of those three
+  keys does anything in the table, so it takes a second slip.
 
 ## Rules that always hold
 1. Every height follows from a known point and my readings. A reading that can't be traced back to
@@ -20,6 +21,8 @@
 5. No reading that I've entered is lost or changed behind my back. I can undo a slip, and I'm told
    if the book couldn't be saved.
 6. Names that differ only by invisible characters are one name.
+7. The same keys make the same book however they're bunched in time, apart from `d` and `u` straight
+   after Esc.
 
 ## Other rules
 - The tolerance is one number of millimeters for the whole book, whatever a circuit's length. A new
@@ -52,6 +55,8 @@
   least five tolerances tall, so that noise doesn't look like a slope.
 - The table cuts names before numbers: a channel's first, and then a point's, from 12 columns down
   to 5. A number that still doesn't fit ends in an ellipsis.
+- Esc and a key that arrive together are those two keys, in a dialog, the help or the table. With `d`
+  or `u`, only the Esc counts. Together means within 50 ms, or while the screen is held up.
 - Undo goes back as far as the start of this run.
 - The book is saved in the file that the user names.
 - A file that isn't a valid book is refused and left alone. One that another program has changed

@@ -73,7 +73,8 @@ ends the program before the book is saved or printed.
 
 ## What's only tested
 - **Typing:** reading numbers and names, the suggestions, which row is selected, and what change a
-  dialog asks for. Generated commands are compared with a plain model of the book.
+  dialog asks for. Generated commands are compared with a plain model of the book, and
+  with the same keys bunched differently in time.
 - **Drawing:** the table, the count of flagged circuits, the plot, the gradient, Saving…, NOT SAVED
   and all the wording. Generated circuits are read back off the screen and added up.
 - **The file:** loading and saving, with kills, power cuts, signals, a full, slow, hung or failing
@@ -90,5 +91,12 @@ A circuit that closes doesn't vouch for its intermediate sights, which are no pa
 A kill or a power cut while the screen says Saving… can lose the changes that are being saved.
 Closing the terminal while it says NOT SAVED loses them too, unless the last try succeeds.
 
-Keys wait for one step of a save, the rename that puts the new file in place. If the disk is slow at
-that, Esc and the key after it can be read as Alt and that key, and the dialog stays open.
+Alt keys don't go by words in a field. A terminal sends Alt and a letter as Esc and that letter, and
+they're read as those two keys, so Alt-F cancels the dialog and starts a foresight.
+
+If `d` or `u` arrives together with Esc, only the Esc counts, so that Alt-D can't delete a row. Press
+the letter again. Keys also arrive together if they've had to wait for a slow disk, which they do for
+one step of a save: the rename that puts the new file in place.
+
+If Esc, then `[`, `O` or `P`, and then another key all arrive together, they can be taken for one of
+the terminal's own codes, such as an arrow's.

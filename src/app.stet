@@ -15,7 +15,8 @@ pub type App {
   pub readonly selected: Size,
   pub dialog: Dialog? = none,
   pub shows_help: Bool = false,
-  pub notice: Text = "",  // what the last key did
+  pub notice: Text = "",             // what the last key did
+  pub escaped_at: Duration? = none,  // when the last key came, if that was Esc
   pub readonly save_state: SaveState = :saved,
   undos: Frozen<List<Change>>,
 }

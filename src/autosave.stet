@@ -1,5 +1,4 @@
-// Saves the book in a task of its own, so that a slow disk doesn't hold the screen up. Keys that
-// piled up behind a frozen screen would be misread: Esc and then f would be taken for Alt-F.
+// Saves the book in a task of its own, so that a slow disk doesn't hold the screen up.
 import tasks
 import ./app { App, SaveState }
 import ./book_file { BookFile }

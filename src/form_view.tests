@@ -212,3 +212,8 @@ test "a name that's typed is what can be seen of it" (
     readings: [Reading { ..back(name, 1500), station: Station { channel: name, distance: 5000 } }],
   }
 }
+
+test "Alt and an arrow doesn't go by words in a field" {
+  var screen = screens.open(Book {})
+  expect screen.press("kGate two\x1b[1;3Ds\r20\r").contains("Known: Gate twos 20.000")
+}

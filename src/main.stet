@@ -82,7 +82,7 @@ fn run_on_screen(edit app: App) -> Exit {
 }
 
 fn run_view(edit app: App) -> ui.Ending {
-  options = ui.Options { redraw_on: autosave.save_ended }
+  options = ui.Options { uses_alt: false, redraw_on: autosave.save_ended }
   ui.run(edit app, options, (edit draft, edit provider) => with ui.View = edit provider {
     autosave.keep_up(edit draft)
     view.show(edit draft)

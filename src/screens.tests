@@ -15,8 +15,9 @@ pub fn Screen.frame(edit self) -> Frame {
   @session.render((edit provider) => with ui.View = edit provider { view.show(edit @app) })
 }
 
-// Returns the text on the screen after these keys are typed.
+// Returns the text on the screen after these keys arrive together, a moment after the last ones.
 pub fn Screen.press(edit self, keys: Str) -> Text {
+  @session.advance(1ms)
   @session.send_keys(keys, uses_alt: false)
   @frame().text()
 }

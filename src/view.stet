@@ -1,5 +1,6 @@
 // What the screen shows, and what each key does.
 import extra/term_ui as ui
+import extra/tui { Event }
 import ./app { App }
 import ./book { Sight }
 import ./form_view
@@ -18,9 +19,9 @@ const table_width = 78
 // `if ui.is_pressed(…)` or `if ui.every(…)`.
 pub fn show(edit app: App) {
   // A notice lasts until the next key.
-  ui.intercept_keys(_ => {
+  ui.intercept_keys(event => {
     app.notice.clear()
-    false
+    intercept_alt(edit app, event)
   })
 
   heading(app.survey)
@@ -36,6 +37,28 @@ pub fn show(edit app: App) {
   ui.key_help()
   form_view.show(edit app)
   if app.shows_help { app.shows_help = help_view.show() }
+}
+
+// A terminal sends Alt and a letter as Esc and that letter, and they're read as those two keys.
+// This deals with the exceptions, and returns true if nothing else should get the key.
+fn intercept_alt(edit app: App, event: Event) -> Bool {
+  // Keys that arrive together are all handled at one reading of the clock.
+  came_with_escape = app.escaped_at == ui.elapsed()
+  app.escaped_at = if event is :key(:escape, _) { ui.elapsed() } else { none }
+
+  match event {
+    // These change the book with no dialog, and may have been meant as Alt-D or Alt-U.
+    :key(:char('d' | 'u'), :plain) => came_with_escape
+
+    // These two could have begun an arrow's code, so they still come as Alt. After the Esc, neither
+    // has anything to do.
+    :key(:char('O' | '['), :alt) => {
+      (app.dialog, app.shows_help) = (none, false)
+      true
+    }
+    :key(_, mods) => mods.has_alt
+    else => false
+  }
 }
 
 fn table_and_profile(edit app: App, columns: Size) {

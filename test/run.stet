@@ -69,6 +69,14 @@ fn main() {
   ])
   session("new.json", [("", "Closing error +3 mm"), ("t2\r", "OUTSIDE TOLERANCE")])
 
+  // Only a real clock moves on between two keys that have arrived together.
+  session("new.json", [
+    ("e", "Change row 4"),
+    ("\x1bd\x1bf", "New foresight, row 5"),
+    ("\x1b", "b back"),
+    ("d", "Row 4 deleted"),
+  ])
+
   io.save("large.json", large_book())
   session("large.json", [
     ("kT50000\r30.007\r", "Closing error -7 mm, spread over 50,000 positions"),
