@@ -1,6 +1,6 @@
 import ./book { Book, Reading, Station }
 import ./lengths { Millimeters, Tolerance }
-import ./samples { back, book_of, channel_circuit, fore, inter, on_bed }
+import ./samples { back, book_of, channel_circuit, closing_keys, fore, inter, on_bed, site }
 import ./screens { text_of }
 
 // The table's rows, without the border around them.
@@ -210,4 +210,27 @@ test "a row with long names shows the numbers that it would with short ones" (
   })
 
   expect numbers[0] == numbers[1]
+}
+
+test "an intermediate sight on a known point is checked against the known height" {
+  var screen = screens.open(site())
+  _ = screen.press("kBM2\r19.500\r" + "iBM2\r1.600\r\r")
+  expect rows_of(screen.app.survey.book).contains("""
+    4 BM2         1.600                 19.900      open
+      └ Check: 400 mm above the known height.
+      └ Open until there's a foresight on a known point.
+    """)
+
+  closed = screen.press(closing_keys)
+  expect closed.contains("19.900    19.897") and closed.contains("Check: 397 mm above the known")
+  expect not closed.contains("flagged") and closed.contains("falling 100 mm")
+
+  _ = screen.press("\x1b[A")
+  expect not screen.press("e\r\x151.987\r\r").contains("Check")
+  expect screen.press("e\r\x151.986\r\r").contains("Check: 11 mm above the known height.")
+  expect screen.press("e\r\x152.008\r\r").contains("Check: 11 mm below the known height.")
+
+  flagged = screen.press("t2\r")
+  expect flagged.contains("1 circuit flagged")
+  expect flagged.contains("Check: 8 mm below the known height.")
 }
