@@ -1,4 +1,4 @@
-import ./book { Book, Reading, Station }
+import ./book { Book, Reading, Sight, Station }
 import ./lengths { Millimeters, Tolerance }
 import ./samples { back, book_of, channel_circuit, closing_keys, fore, inter, on_bed, site }
 import ./screens { text_of }
@@ -233,4 +233,32 @@ test "an intermediate sight on a known point is checked against the known height
   flagged = screen.press("t2\r")
   expect flagged.contains("1 circuit flagged")
   expect flagged.contains("Check: 8 mm below the known height.")
+}
+
+// `miss` is how far above its known height BM2 is measured, and with no error the circuit is open.
+test "a check warns exactly when the best height that it has is beyond the tolerance" (
+  miss: SmallError,
+  error: SmallError?,
+  tolerance: SmallError,
+) {
+  var book = book_of([back("BM1", 1500), inter("BM2", 2500 - miss)]), off: Int = miss
+  book.tolerance = tolerance.abs()
+  if error is some(closing) {
+    book.readings.push(fore("BM1", 1500 - closing))
+    if closing.abs() <= book.tolerance { off -= closing }
+  }
+
+  page = rows_of(book)
+  expect page.count("Check") == if off.abs() > book.tolerance { 1 } else { 0 }
+  if off.abs() > book.tolerance {
+    side = if off > 0 { "above" } else { "below" }
+    expect page.lines()[3] == "  └ Check: {off.abs()} mm {side} the known height."
+    expect page.lines()[4].starts_with(if error is none { "  └ Open until" } else { "3 BM1" })
+  }
+}
+
+test "only an intermediate sight that has a height and is on a known point is checked" {
+  (start, point, sight) = (each("BM1", "T1"), each("BM2", "A"), each(Sight.all))
+  page = rows_of(book_of([back(start, 1500), Reading { sight, point, staff: 1000 }]))
+  expect page.contains("Check") == (start == "BM1" and point == "BM2" and sight is :intermediate)
 }
