@@ -3,8 +3,6 @@
 ## Open questions
 - **May it write a second file when the book can't be saved?** It doesn't, and prints the book
   instead. That's no help if the terminal has been closed, where a copy in another folder would be.
-- **Should an intermediate sight on a known point be checked?** It isn't, so one that's far from the
-  known height flags nothing. The alternative is a warning under that row.
 - **Is one more exception to rule 7 acceptable?** Esc, then `[` or a capital `O` or `P`, and then a
   third key, all arriving together, can be exactly what a terminal sends for an arrow, a function key
   or a reply. They're still read that way, or else the arrows wouldn't work. None of those three
@@ -31,6 +29,9 @@
   adjusted, and a fall of exactly the tolerance has a direction.
 - A circuit starts at every backsight on a known point, and closes at a foresight on any known
   point. An intermediate sight on one closes nothing.
+- An intermediate sight on a known point is a check. If its corrected height, or else its measured
+  one, differs from the known height by more than the tolerance, a warning under its row says by how
+  much, above any other remark. A row with no height gets none. It changes no height, flag or flow.
 - A corrected point doesn't become a known one by itself. To start a circuit there, enter it with `k`.
 - A row that's out of order is kept, and says what's wrong. It leaves its circuit open, and there
   are no heights until the next backsight on a known point.

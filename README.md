@@ -38,6 +38,9 @@ To move the instrument, take a foresight on any firm point, and then a backsight
 `Scope` is the telescope's height, and `mm` is that position's share of the correction. A corrected
 height takes its own position's share and all the earlier ones.
 
+An intermediate sight on a known point is a check. If it's out by more than the tolerance, a warning
+under its row says so: `Check: 397 mm above the known height.`
+
 `t` sets the tolerance, `e` edits a row, `d` deletes one, `u` undoes, `c` shows the next channel,
 `?` explains the rest and `q` quits. NOTES.md has the finer rules.
 
@@ -49,6 +52,10 @@ These hold for every book. They're about the numbers that are worked out, and no
   corrections are whole millimeters, each is the even share rounded up or down, and they add up to
   cancel the closing error. No height moves by more than the tolerance.
 - A circuit outside the tolerance is flagged. Neither it nor an open one has any corrected height.
+- An intermediate sight on a known point fails its check exactly when its corrected height, or else
+  its measured one, is further from the known height than the tolerance, and the miss is that
+  difference. One that was measured exactly never fails, and one that was over twice the tolerance
+  out always does.
 - The heights are always those of the book as it is now.
 - A flow direction is given exactly when all the corrected heights at one end of a channel are above
   all those at the other, by at least the book's tolerance. It's from the higher end to the lower.
@@ -75,7 +82,7 @@ ends the program before the book is saved or printed.
 - **Typing:** reading numbers and names, the suggestions, which row is selected, and what change a
   dialog asks for. Generated commands are compared with a plain model of the book, and
   with the same keys bunched differently in time.
-- **Drawing:** the table, the count of flagged circuits, the plot, the gradient, Saving…, NOT SAVED
+- **Drawing:** the table and its warnings, the count of flagged circuits, the plot, the gradient, Saving…, NOT SAVED
   and all the wording. Generated circuits are read back off the screen and added up.
 - **The file:** loading and saving, with kills, power cuts, signals, a full, slow, hung or failing
   disk, changes by hand and two copies running.

@@ -41,12 +41,8 @@ pub fn show(survey: Survey, selected: Size) -> Size {
     draw_row(widths, column => Cell { text: column.title, style: styles.strong })
     now_selected = ui.list("readings", count, selected, row => {
       draw_row(widths, column => cell(survey, row, column))
-      if remark(survey, row) is some(note) {
-        ui.row(() => {
-          ui.label("", width: widths[0])
-          ui.text(" └ {note.text}", style: note.style, width: :fill)
-        })
-      }
+      if check_warning(survey, row) is some(note) { draw_note(widths[0], note) }
+      if remark(survey, row) is some(note) { draw_note(widths[0], note) }
     })
   })
 
@@ -98,6 +94,13 @@ fn draw_cell(shown: Cell, align: ui.Align, width: ui.Length) {
   })
 }
 
+fn draw_note(indent: ui.Length, note: Cell) {
+  ui.row(() => {
+    ui.label("", width: indent)
+    ui.text(" └ {note.text}", style: note.style, width: :fill)
+  })
+}
+
 fn cell(survey: Survey, row: Size, column: Column) -> Cell {
   reading = survey.book.readings[row]
   worked = survey.lines[row]
@@ -143,6 +146,12 @@ table column_for(sight: Sight) -> Column {
   :backsight    => :back
   :intermediate => :inter
   :foresight    => :fore
+}
+
+fn check_warning(survey: Survey, row: Size) -> Cell? {
+  miss = try survey.failed_check(row)
+  side = if miss > 0 { "above" } else { "below" }
+  Cell { text: "Check: {miss.abs()} mm {side} the known height.", style: styles.alarm }
 }
 
 // What's written under a reading that ends a circuit, or that doesn't follow from the one above.

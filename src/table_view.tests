@@ -216,7 +216,7 @@ test "an intermediate sight on a known point is checked against the known height
   var screen = screens.open(site())
   _ = screen.press("kBM2\r19.500\r" + "iBM2\r1.600\r\r")
   expect rows_of(screen.app.survey.book).contains("""
-    4 BM2         1.600                 19.900      open
+    4 BM2         1.600                19.900      open
       └ Check: 400 mm above the known height.
       └ Open until there's a foresight on a known point.
     """)
