@@ -360,13 +360,14 @@ test "a second Ctrl-C doesn't lose a reading that's still being saved" with scen
   })
 }
 
-table Stop  | keys: Str | signal: SignalKind? {
-  quit      | "q"       | none
-  ctrl_c    | "\x03"    | none
-  terminate | ""        | :term
-  interrupt | ""        | :int
-  hang_up   | ""        | :hup
-  abort     | ""        | :quit
+// The exit code is for a book that's been saved.
+table Stop  | keys: Str | signal: SignalKind? | exit_code: Int {
+  quit      | "q"       | none                | 0
+  ctrl_c    | "\x03"    | none                | 130
+  terminate | ""        | :term               | 143
+  interrupt | ""        | :int                | 130
+  hang_up   | ""        | :hup                | 129
+  abort     | ""        | :quit               | 131
 }
 
 fn Stop.send_to(self, program: HostProcess) {
@@ -544,5 +545,24 @@ test "the same keys make the same book, however they're bunched in time" (steps:
 
     program.type_text(bunch + "q")
     expect program.wait_for_exit(5s) == 0 and saved_book() == one_by_one.app.survey.book
+  })
+}
+
+test "a save that's under way at the end, and then fails, isn't the last" with scenarios {
+  with_book(site(), () => {
+    program = start()
+    set_disk_fault(:stalled("book.json"))
+    press(program, "t7\r", "Saving…")
+    stop = each(Stop.all)
+    stop.send_to(program)
+    _ = tasks.sleep(300ms)
+
+    // One of the save's changes to the disk fails, and all the later ones work.
+    passing = each(0..4)
+    main_host().edit_disk(disk => disk.failing_changes = [passing])
+    set_disk_fault(:ok)
+    expect program.wait_for_exit(1s) == stop.exit_code and saved_book().tolerance == 7
+    expect main_host().edit_disk(disk => disk.failing_changes.is_empty())
+    expect not program.terminal_output().contains("tolerance_mm")
   })
 }
