@@ -73,10 +73,20 @@ These hold for every command, which is a method of `App`. Which key runs which i
   succeeded. Nor does a failed save stop counting as failed until then.
 - Once the screen has closed, the book either counts as saved, or is printed with exit code 1.
 
-The proofs of saving stop at the call that writes the file. What it writes, and when it's called,
-are only tested. The screen and the task that saves are each proved to keep their part. That no
-older book is written once the screen's counts as saved is only tested, and so is that no signal
-ends the program before the book is saved or printed.
+If the book is unsaved when the screen closes, a save of that very book is tried, unless one under
+way saves it or Ctrl-C gives up. The screen and the saving are two tasks with a tray between them, so
+this is proved a step at a time:
+- However the screen ends, it puts its unsaved book in the tray, and only then closes the tray.
+- The tray keeps that book, and hands it over unless it's already in the file.
+- The saving task only ends once it has found the tray closed, gone back to it, and tried to save the
+  book that it got, unless it's called off. The wait for it only calls it off at Ctrl-C.
+
+The prover can't follow a book from one task to another, so no one claim joins those steps. That they
+work together, and that the saving task wakes when it should, is only tested.
+
+The proofs of saving stop at the call that writes the file. What it writes, and how soon it's called,
+are only tested. That no older book is written once the screen's counts as saved is only tested, and
+so is that no signal ends the program before the book is saved or printed.
 
 ## What's only tested
 - **Typing:** reading numbers and names, the suggestions, which row is selected, and what change a

@@ -31,8 +31,12 @@ pub type TrayState {
   // Nothing but the report of a save puts a book down as being in the file.
   claim every method except [report_saved] { @in_file is none or @in_file == old @in_file }
 
+  // The book that was offered stays there to be saved, and only the screen closes the tray.
+  claim every method except [offer] { @latest == old @latest }
+  claim every method except [close] { @has_last_book == old @has_last_book }
+
 pub fn TrayState.new() -> TrayState {
-  claim result.in_file is none
+  claim result.in_file is none and not result.has_last_book
 
   TrayState {}
 }
@@ -54,17 +58,28 @@ fn TrayState.offer(edit self, take survey: Frozen<Survey>) -> SaveState {
 
 // Says that no more books will be offered.
 fn TrayState.close(edit self) {
+  claim @has_last_book
+
   @has_last_book = true
   offered.wake_all()
 }
 
-fn TrayState.is_closed(self) -> Bool { @has_last_book }
+fn TrayState.is_closed(self) -> Bool {
+  claim result == @has_last_book
+
+  @has_last_book
+}
 
 fn TrayState.has_work(self) -> Bool { @latest is not none and not @is_up_to_date() }
 
 fn TrayState.take_next(edit self) -> Frozen<Survey>? {
   // A book that's being saved over no longer counts as saved, even if an undo brings it back.
   claim if result is not none { result == @latest and @in_file is none }
+
+  // No book is passed over unless it's in the file.
+  claim if result is none and @latest is some(wanted) {
+    @in_file is some(saved) and saved.book == wanted.book
+  }
 
   if not @has_work() { return none }
   @in_file = none
@@ -102,6 +117,11 @@ pub fn keep_up(edit app: App) {
 // The screen's last word. `keep_saving` then ends, after one more try if the file lacks this book.
 pub fn hand_in(edit app: App) {
   claim identical(app.survey.book, old app.survey.book)
+  claim Tray.close called
+  claim before Tray.close {
+    old app.save_state is :saved
+      or (last Tray.offer(shown) returned _ and identical(shown.book, old app.survey.book))
+  }
 
   keep_up(edit app)
   Tray.close()
@@ -114,7 +134,17 @@ pub fn keep_saving(path: Path, edit file: BookFile) {
     last BookFile.save(_, _, saved) returned _ and identical(saved, survey.book)
   }
 
-  while offered.wait_until(() => Tray.has_work() or Tray.is_closed()) {
+  // Unless it's canceled, it only ends once it has seen the tray closed, and has then gone back for
+  // the book. A save that began any earlier may have been of an older one.
+  claim last tasks.Tasks.canceled returned true
+    or (Tray.is_closed returned true
+      and after Tray.is_closed returned true { Tray.take_next called })
+
+  // It tries to save each book that it takes.
+  claim after Tray.take_next returned some(survey) { BookFile.save(book: survey.book) called }
+
+  while not tasks.is_canceled() {
+    _ = offered.wait_until(() => Tray.has_work() or Tray.is_closed())
     is_last_try = Tray.is_closed()
     if Tray.take_next() is some(survey) {
       file.save(path, survey.book) catch e {

@@ -41,6 +41,11 @@ claim never uses Tray.report_saved except [autosave.keep_saving]
 claim never uses BookFile.save except [autosave.keep_saving]
 claim never uses files except [book_file.open, BookFile.save]
 
+// Nothing else gives the saving task a book, takes one from it or tells it to stop.
+claim never uses Tray.offer except [autosave.keep_up]
+claim never uses Tray.take_next except [autosave.keep_saving]
+claim never uses Tray.close except [autosave.hand_in]
+
 fn load(path: Path) -> State {
   var (file, book) = book_file.open(path)
   book.clean_names()
@@ -49,6 +54,15 @@ fn load(path: Path) -> State {
 
 // Runs the screen, and saves beside it. The saving goes on after the screen has closed.
 fn work_on(path: Path, edit state: State, signals: SignalQueue) -> Exit {
+  // However the screen ends, its last book is handed in, and the saving is given time to finish.
+  claim autosave.keep_saving called
+  claim any autosave.hand_in(handed) returned _ {
+    identical(handed.survey.book, state.app.survey.book)
+  }
+
+  claim before run_on_screen(_) { autosave.hand_in never called }
+  claim after autosave.hand_in(_) returned _ { wait_for_ctrl_c called }
+
   tasks.cancel_when_with(
     edit state.file,
     () => {
@@ -67,9 +81,13 @@ fn work_on(path: Path, edit state: State, signals: SignalQueue) -> Exit {
 // This is canceled when the last save ends. Other signals wait for that too, since there may be
 // nobody left to read a printed book.
 fn wait_for_ctrl_c(signals: SignalQueue) {
-  if tasks.sleep(patience) is not :woke { return }
-  io.print_error("levelbook: still saving. Ctrl-C gives up, and prints the book instead.")
-  while signals.next() is some(signal) and signal is not :int {}
+  claim last SignalQueue.next returned some(:int) or last tasks.Tasks.canceled returned true
+
+  if tasks.sleep(patience) is :woke {
+    io.print_error("levelbook: still saving. Ctrl-C gives up, and prints the book instead.")
+  }
+
+  while not tasks.is_canceled() and signals.next() is not some(:int) {}
 }
 
 // Takes over the terminal, runs the view until it ends, and then puts the terminal back.
