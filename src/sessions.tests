@@ -13,14 +13,14 @@ import ./main
 import ./samples { back, book_of, closed_site, closing_keys, fore, site }
 import ./screens
 
-fn screen(program: HostProcess) -> Text {
+pub fn screen(program: HostProcess) -> Text {
   var pane = tui.Pane.new(80, 24, 0)
   _ = pane.push(program.terminal_output().bytes)
   pane.frame(0).text()
 }
 
 // Types the keys, and waits for the screen to show the text.
-fn press(program: HostProcess, keys: Str, expected: Str) {
+pub fn press(program: HostProcess, keys: Str, expected: Str) {
   program.type_text(keys)
   expect becomes_true(5s, () => screen(program).contains(expected))
 }
@@ -361,7 +361,7 @@ test "a second Ctrl-C doesn't lose a reading that's still being saved" with scen
 }
 
 // The exit code is for a book that's been saved.
-table Stop  | keys: Str | signal: SignalKind? | exit_code: Int {
+pub table Stop  | keys: Str | signal: SignalKind? | exit_code: Int {
   quit      | "q"       | none                | 0
   ctrl_c    | "\x03"    | none                | 130
   terminate | ""        | :term               | 143
@@ -370,7 +370,7 @@ table Stop  | keys: Str | signal: SignalKind? | exit_code: Int {
   abort     | ""        | :quit               | 131
 }
 
-fn Stop.send_to(self, program: HostProcess) {
+pub fn Stop.send_to(self, program: HostProcess) {
   if @signal is some(signal) { program.signal(signal) } else { program.type_text(@keys) }
 }
 

@@ -1,0 +1,91 @@
+// These tests run the whole program on a simulated machine, which has a card and a home folder.
+import io
+import json
+import server/scenarios { HostProcess, main_host, read_file, start_command, write_file }
+import ./book { Book }
+import ./book_file
+import ./main
+import ./samples { book_of, closed_site, closing_keys, site }
+import ./sessions { press }
+
+const folder = "/home/ann/levelbook-rescue"
+
+fn with_card(scene: fn()) {
+  scenarios.run(main.main, autostart: false, settings: ["HOME=/home/ann"], () => {
+    write_file("/home/ann/diary.txt", "Rain.")
+    write_file("card/site.json", book_file.encode(site()))
+    scene()
+  })
+}
+
+fn open(path: Str) -> HostProcess {
+  program = start_command(path, has_terminal: true)
+  press(program, "", "Level book")
+  program
+}
+
+fn rename(from: Path, to: Path) {
+  main_host().run_function(() => io.rename(from, to) catch e { panic("{e}") })
+}
+
+fn book_in(path: Str) -> Book {
+  json.decode<Book>(read_file(path) else panic("there's no {path}"))
+}
+
+fn has_printed(program: HostProcess, book: Book) -> Bool {
+  program.terminal_output().contains(json.encode(book))
+}
+
+test "a book whose folder has gone is copied to the home folder, under the next free number"
+    with scenarios {
+  with_card(() => {
+    first = open("card/site.json")
+    rename("card", "pulled")
+    press(first, closing_keys, "NOT SAVED")
+    first.signal(:hup)
+    expect first.wait_for_exit(5s) == 1 and book_in("pulled/site.json") == site()
+    expect book_in("{folder}/1-site.json") == closed_site()
+    press(open("{folder}/1-site.json"), "", "Closing error +3 mm")
+
+    rename("pulled", "card")
+    second = open("card/site.json")
+    rename("card", "pulled")
+    press(second, "t7\r" + closing_keys, "NOT SAVED")
+    second.type_text("q")
+    entered = Book { ..closed_site(), tolerance: 7 }
+    expect second.wait_for_exit(5s) == 1 and has_printed(second, entered)
+    expect second.terminal_output().contains("{folder}/2-site.json")
+    expect book_in("{folder}/2-site.json") == entered
+    expect book_in("{folder}/1-site.json") == closed_site()
+  })
+}
+
+test "a book that another program has changed is copied, unless a file has the folder's name"
+    with scenarios {
+  with_card(() => {
+    is_blocked = each(false, true)
+    if is_blocked { write_file(folder, "Mine.") }
+    program = open("card/site.json")
+    write_file("card/site.json", book_file.encode(book_of([])))
+    program.type_text(closing_keys + "q")
+    expect program.wait_for_exit(5s) == 1 and has_printed(program, closed_site())
+    expect book_in("card/site.json") == book_of([])
+    expect program.terminal_output().contains("no copy could be made") == is_blocked
+    if is_blocked {
+      expect read_file(folder) == "Mine."
+    } else {
+      expect book_in("{folder}/1-site.json") == closed_site()
+    }
+  })
+}
+
+test "a run that saves its book, even at a second try, makes nothing in the home folder"
+    with scenarios {
+  with_card(() => {
+    program = open("card/site.json")
+    if each(false, true) { main_host().edit_disk(disk => disk.failing_changes = [0]) }
+    program.type_text(closing_keys + "q")
+    expect program.wait_for_exit(5s) == 0 and book_in("card/site.json") == closed_site()
+    expect main_host().run_function(() => io.list_names("/home/ann")) == ["diary.txt"]
+  })
+}
