@@ -1,12 +1,15 @@
 // These tests run the whole program on a simulated machine, which has a card and a home folder.
+import file_details
 import io
 import json
-import server/scenarios { HostProcess, main_host, read_file, start_command, write_file }
+import system
+import tasks
+import server/scenarios { HostProcess, main_host, power_loss, read_file, start_command, write_file }
 import ./book { Book }
 import ./book_file
 import ./main
 import ./samples { book_of, closed_site, closing_keys, site }
-import ./sessions { press }
+import ./sessions { Stop, press }
 
 const folder = "/home/ann/levelbook-rescue"
 
@@ -24,9 +27,7 @@ fn open(path: Str) -> HostProcess {
   program
 }
 
-fn rename(from: Path, to: Path) {
-  main_host().run_function(() => io.rename(from, to) catch e { panic("{e}") })
-}
+fn rename(from: Path, to: Path) { main_host().run_function(() => io.rename(from, to)) }
 
 fn book_in(path: Str) -> Book {
   json.decode<Book>(read_file(path) else panic("there's no {path}"))
@@ -87,5 +88,70 @@ test "a run that saves its book, even at a second try, makes nothing in the home
     program.type_text(closing_keys + "q")
     expect program.wait_for_exit(5s) == 0 and book_in("card/site.json") == closed_site()
     expect main_host().run_function(() => io.list_names("/home/ann")) == ["diary.txt"]
+  })
+}
+
+// Each of these keeps the book from being saved, and leaves the home folder working.
+type Mishap = card_pulled | changed_elsewhere | file_denied | file_is_folder
+
+fn Mishap.cause(self) {
+  match self {
+    :card_pulled => rename("card", "pulled")
+    :changed_elsewhere => write_file("card/site.json", "Theirs.")
+    :file_denied => main_host().edit_disk(disk => disk.denied.push("card/site.json"))
+    :file_is_folder => {
+      rename("card/site.json", "card/old.json")
+      write_file("card/site.json/inside", "Theirs.")
+    }
+  }
+}
+
+// What already has a copy's name.
+type Occupant = nothing | file | empty_file | subfolder | broken_link | link_to_diary
+
+fn Occupant.take_number(self, number: Int) {
+  if self is :nothing { return }
+  path = system.any_path("{folder}/{number}-site.json")
+  main_host().run_function(() => {
+    io.make_folders(system.any_path(folder))
+    match self {
+      :nothing => {}
+      :file => io.save(path, "Earlier.")
+      :empty_file => io.save(path, "")
+      :subfolder => io.make_folders(path)
+      :broken_link => file_details.make_symlink("gone.json", path)
+      :link_to_diary => file_details.make_symlink("../diary.txt", path)
+    }
+  })
+}
+
+type Occupants = List<Occupant> where it.size <= 3
+
+fn all_files() -> Map<Text, List<u8>> { main_host().edit_disk(disk => copy disk.files) }
+
+test "however the last save fails and the program is stopped, one new file has the whole book" (
+  mishap: Mishap,
+  stop: Stop,
+  waits_for_warning: Bool,
+  occupants: Occupants,
+) with scenarios {
+  with_card(() => {
+    for index, occupant in occupants { occupant.take_number(index + 1) }
+    free = occupants.find(:nothing) else occupants.size
+    path = "{folder}/{free + 1}-site.json"
+
+    program = open("card/site.json")
+    mishap.cause()
+    var expected = all_files()
+    expected[path] = book_file.encode(closed_site()).into_bytes()
+
+    program.type_text(closing_keys)
+    _ = tasks.sleep(if waits_for_warning { 4s } else { 1ms })
+    stop.send_to(program)
+    expect program.wait_for_exit(5s) == 1 and all_files() == expected
+    expect has_printed(program, closed_site()) and program.terminal_output().contains(path)
+
+    power_loss()
+    expect book_in(path) == closed_site()
   })
 }

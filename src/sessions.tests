@@ -361,13 +361,13 @@ test "a second Ctrl-C doesn't lose a reading that's still being saved" with scen
 }
 
 // The exit code is for a book that's been saved.
-pub table Stop  | keys: Str | signal: SignalKind? | exit_code: Int {
-  quit      | "q"       | none                | 0
-  ctrl_c    | "\x03"    | none                | 130
-  terminate | ""        | :term               | 143
-  interrupt | ""        | :int                | 130
-  hang_up   | ""        | :hup                | 129
-  abort     | ""        | :quit               | 131
+pub table Stop | keys: Str | signal: SignalKind? | exit_code: Int {
+  quit         | "q"       | none                | 0
+  ctrl_c       | "\x03"    | none                | 130
+  terminate    | ""        | :term               | 143
+  interrupt    | ""        | :int                | 130
+  hang_up      | ""        | :hup                | 129
+  abort        | ""        | :quit               | 131
 }
 
 pub fn Stop.send_to(self, program: HostProcess) {
