@@ -1,8 +1,6 @@
 # Notes
 
 ## Open questions
-- **May it write a second file when the book can't be saved?** It doesn't, and prints the book
-  instead. That's no help if the terminal has been closed, where a copy in another folder would be.
 - **Is one more exception to rule 7 acceptable?** Esc, then `[` or a capital `O` or `P`, and then a
   third key, all arriving together, can be exactly what a terminal sends for an arrow, a function key
   or a reply. They're still read that way, or else the arrows wouldn't work. None of those three
@@ -21,6 +19,10 @@
 6. Names that differ only by invisible characters are one name.
 7. The same keys make the same book however they're bunched in time, apart from `d` and `u` straight
    after Esc.
+8. When a last save fails and my home folder can be written, the whole book is left in a file there,
+   and no other file is harmed.
+9. If the book is unsaved when the screen closes, a save of that very book is tried, unless one under
+   way saves it or Ctrl-C gives up.
 
 ## Other rules
 - The tolerance is one number of millimeters for the whole book, whatever a circuit's length. A new
@@ -66,5 +68,11 @@
   Keys work meanwhile.
 - While a save is failing, the screen says NOT SAVED and it's tried again every 3 seconds. If it
   still fails at the end, the book is printed as JSON and the exit code is 1.
-- Once the screen has closed, the program waits for the last save, and says so after a second. Ctrl-C
-  then gives the save up, as if it had failed. SIGTERM, SIGHUP and SIGQUIT don't.
+- Before that, a last save that fails is copied to `levelbook-rescue` in the folder that HOME names,
+  however the program was told to stop. For `card/site.json` it's `1-site.json`, or the lowest number
+  whose name nothing has. The message names the copy, or says that none could be made.
+- That folder is made if need be, but a missing home folder isn't, and nothing else is written. A
+  name that would pass 255 bytes loses its start, and a path with no name counts as `book.json`.
+- Once the screen has closed, the program waits for the last save, and then for any copy, and says so
+  after a second of either. Ctrl-C then gives it up, and the book is printed with exit code 1.
+  SIGTERM, SIGHUP and SIGQUIT don't. A save that was given up makes no copy.

@@ -44,6 +44,15 @@ under its row says so: `Check: 397 mm above the known height.`
 `t` sets the tolerance, `e` edits a row, `d` deletes one, `u` undoes, `c` shows the next channel,
 `?` explains the rest and `q` quits. NOTES.md has the finer rules.
 
+## If the book can't be saved
+The screen says NOT SAVED, and the save is tried again. If it still fails when you quit or close the
+terminal, the book is copied to a new file in `levelbook-rescue` in your home folder. For
+`card/site.json` that's `1-site.json`, or the next number that's free, and it opens like any other
+book. The book is printed too, a message names the copy or says that none could be made, and the exit
+code is 1.
+
+Ctrl-C gives up a last save or a copy that's slow. A save that was given up makes no copy.
+
 ## What's proved
 These hold for every book. They're about the numbers that are worked out, and not how they're drawn.
 - Each height follows from a known point and the readings, and a reading that can't be traced back
@@ -84,18 +93,23 @@ this is proved a step at a time:
 The prover can't follow a book from one task to another, so no one claim joins those steps. That they
 work together, and that the saving task wakes when it should, is only tested.
 
+A copy is tried exactly when the book ends up unsaved and Ctrl-C didn't give the save up, and before
+the book is printed. One that succeeds was written by a call that never replaces a file. Its name,
+the JSON that stands for the book, the message, and that it succeeds when the home folder can be
+written are only tested.
+
 The proofs of saving stop at the call that writes the file. What it writes, and how soon it's called,
 are only tested. That no older book is written once the screen's counts as saved is only tested, and
 so is that no signal ends the program before the book is saved or printed.
 
 ## What's only tested
-- **Typing:** reading numbers and names, the suggestions, which row is selected, and what change a
-  dialog asks for. Generated commands are compared with a plain model of the book, and
-  with the same keys bunched differently in time.
-- **Drawing:** the table and its warnings, the count of flagged circuits, the plot, the gradient, Saving…, NOT SAVED
-  and all the wording. Generated circuits are read back off the screen and added up.
-- **The file:** loading and saving, with kills, power cuts, signals, a full, slow, hung or failing
-  disk, changes by hand and two copies running.
+- **Typing:** reading numbers and names, dropping invisible characters, the suggestions, which row is
+  selected, and what change a dialog asks for. Generated commands are compared with a plain model of
+  the book, and with the same keys bunched differently in time.
+- **Drawing:** the table and its warnings, the count of flagged circuits, the plot, the gradient,
+  Saving…, NOT SAVED and all the wording. Generated circuits are read back off the screen and added up.
+- **The file:** loading, saving and copying to the home folder, with kills, power cuts, signals, a
+  closed terminal, a full, slow, hung or failing disk, changes by hand and several programs running.
 - **Size:** a book of 100,000 readings is run through the built program.
 
 ## What's checked as it runs
@@ -106,7 +120,8 @@ nothing of a command that fails such a check. On the screen, that key is dropped
 A circuit that closes doesn't vouch for its intermediate sights, which are no part of its error.
 
 A kill or a power cut while the screen says Saving… can lose the changes that are being saved.
-Closing the terminal while it says NOT SAVED loses them too, unless the last try succeeds.
+So can one while it says NOT SAVED. Closing the terminal then loses them only if the last try fails
+and no copy can be made. A disk that hangs hasn't failed, so it's waited for, and no copy is made.
 
 Alt keys don't go by words in a field. A terminal sends Alt and a letter as Esc and that letter, and
 they're read as those two keys, so Alt-F cancels the dialog and starts a foresight.

@@ -13,7 +13,9 @@ import unix { SignalKind }
 import extra/term_ui as ui
 import ./app { App }
 import ./autosave { Tray, TrayState }
+import ./book { Book }
 import ./book_file { BookFile }
+import ./rescue
 import ./view
 
 // Turns staff readings into heights, checks that each circuit closes and shows a channel's slope.
@@ -26,7 +28,7 @@ Options is cli.Cli { file as "FILE" }
 // with any limit, a slow one would have the program killed with its book unsaved.
 const time_to_stop = forever
 
-// A last save that takes longer than this is announced, and can be called off.
+// A last save or a copy that takes longer than this is announced, and can be called off.
 const patience = 1s
 
 type State { app: App, file: BookFile }
@@ -34,12 +36,13 @@ type State { app: App, file: BookFile }
 // How the program ends if the book is saved.
 data Exit { code: u8, signal: SignalKind? = none }
 
-// Nothing else says that the book is saved, or touches its file.
+// Nothing else says that the book is saved, or touches a file.
 claim never uses App.new except [load]
 claim never uses App.mark_saved except [autosave.keep_up]
 claim never uses Tray.report_saved except [autosave.keep_saving]
 claim never uses BookFile.save except [autosave.keep_saving]
-claim never uses files except [book_file.open, BookFile.save]
+claim never uses files except [book_file.open, BookFile.save, rescue.save_copy]
+claim never uses rescue.save_copy except [finish]
 
 // Nothing else gives the saving task a book, takes one from it or tells it to stop.
 claim never uses Tray.offer except [autosave.keep_up]
@@ -52,8 +55,9 @@ fn load(path: Path) -> State {
   State { app: App.new(book), file }
 }
 
-// Runs the screen, and saves beside it. The saving goes on after the screen has closed.
-fn work_on(path: Path, edit state: State, signals: SignalQueue) -> Exit {
+// Runs the screen, and saves beside it. The saving goes on after the screen has closed, and the
+// Bool says whether the user then gave it up.
+fn work_on(path: Path, edit state: State, signals: SignalQueue) -> (Exit, Bool) {
   // However the screen ends, its last book is handed in, and the saving is given time to finish.
   claim autosave.keep_saving called
   claim any autosave.hand_in(handed) returned _ {
@@ -62,6 +66,7 @@ fn work_on(path: Path, edit state: State, signals: SignalQueue) -> Exit {
 
   claim before run_on_screen(_) { autosave.hand_in never called }
   claim after autosave.hand_in(_) returned _ { wait_for_ctrl_c called }
+  claim every wait_for_ctrl_c(_) returned is_given_up { result.1 == is_given_up }
 
   tasks.cancel_when_with(
     edit state.file,
@@ -71,23 +76,30 @@ fn work_on(path: Path, edit state: State, signals: SignalQueue) -> Exit {
       }
 
       autosave.hand_in(edit state.app)
-      wait_for_ctrl_c(signals)
-      exit
+      (exit, wait_for_ctrl_c(signals))
     },
     (edit file) => autosave.keep_saving(path, edit file),
   )
 }
 
-// This is canceled when the last save ends. Other signals wait for that too, since there may be
-// nobody left to read a printed book.
-fn wait_for_ctrl_c(signals: SignalQueue) {
-  claim last SignalQueue.next returned some(:int) or last tasks.Tasks.canceled returned true
+// Returns true at Ctrl-C, or false once the save that's beside it ends and cancels it. Other
+// signals wait for that too, since there may be nobody left to read a printed book.
+fn wait_for_ctrl_c(signals: SignalQueue) -> Bool {
+  claim if result {
+    last SignalQueue.next returned some(:int)
+  } else {
+    last tasks.Tasks.canceled returned true
+  }
 
   if tasks.sleep(patience) is :woke {
     io.print_error("levelbook: still saving. Ctrl-C gives up, and prints the book instead.")
   }
 
-  while not tasks.is_canceled() and signals.next() is not some(:int) {}
+  while not tasks.is_canceled() {
+    if signals.next() is some(:int) { return true }
+  }
+
+  false
 }
 
 // Takes over the terminal, runs the view until it ends, and then puts the terminal back.
@@ -113,7 +125,7 @@ table exit_code_for(ending: ui.Ending) -> u8 {
 }
 
 // However it ended, the readings are either in the file or in front of the user.
-fn finish(edit app: App, exit: Exit) -> u8 {
+fn finish(path: Path, edit app: App, exit: Exit, is_given_up: Bool, signals: SignalQueue) -> u8 {
   claim identical(app.survey.book, old app.survey.book)
   claim if app.save_state is :saved {
     result == exit.code
@@ -122,6 +134,16 @@ fn finish(edit app: App, exit: Exit) -> u8 {
       and Signals.exit_with_signal never called
       and any Console.print(line) returned _ { line == json.encode(app.survey.book) }
   }
+
+  // A last save that has failed leads to a copy, and nothing else does.
+  claim if app.save_state is :saved or is_given_up {
+    rescue.save_copy never called
+  } else {
+    rescue.save_copy(book: app.survey.book) called
+  }
+
+  // The copy comes first, since printing may fail or hang on a terminal that's gone.
+  claim before rescue.save_copy(_, _) { Console.print never called }
 
   autosave.keep_up(edit app)
   reason: Text = match app.save_state {
@@ -134,17 +156,32 @@ fn finish(edit app: App, exit: Exit) -> u8 {
     :pending => "the save was called off"
   }
 
+  copy_report = if is_given_up { none } else { try_to_copy(path, app.survey.book, signals) }
   Console.print(json.encode(app.survey.book))
-  io.report(
-    1,
-    "levelbook: the book isn't saved, so it's printed above: {system.unquoted_line(reason)}",
-  )
+  Log.line("levelbook: the book isn't saved, so it's printed above: {system.unquoted_line(reason)}")
+  if copy_report is some(line) { Log.line(line) }
+  1
+}
+
+// Returns what to tell the user.
+fn try_to_copy(path: Path, book: Book, signals: SignalQueue) -> LogLine {
+  rescued = tasks.cancel_when(
+    () => rescue.save_copy(path, book),
+    () => _ = wait_for_ctrl_c(signals),
+  ) catch e {
+    return "levelbook: no copy could be made: {e}"
+  }
+
+  "levelbook: there's a copy in {rescued}"
 }
 
 fn main() -> u8 {
   claim after run_on_screen(_) returned _ { finish called }
   claim after run_on_screen(_) failed _ { finish called }
-  claim every finish(_, _) returned code { result == code }
+  claim every finish(_, _, _, _, _) returned code { result == code }
+  claim before finish(_, _, _, is_given_up, _) {
+    last work_on returned ending and ending.1 == is_given_up
+  }
 
   options = cli.read<Options>("levelbook") catch e { return cli.report(e) }
   path = options.file.path()
@@ -152,7 +189,7 @@ fn main() -> u8 {
 
   // From here on, these signals can't end the program before the book is saved or printed.
   sockets.receive_signals([:term, :int, :hup, :quit], signals => with Tray = TrayState.new() {
-    exit = work_on(path, edit state, signals)
-    finish(edit state.app, exit)
+    (exit, is_given_up) = work_on(path, edit state, signals)
+    finish(path, edit state.app, exit, is_given_up, signals)
   })
 }

@@ -4,7 +4,10 @@ import io
 import json
 import system
 import tasks
-import server/scenarios { HostProcess, main_host, power_loss, read_file, start_command, write_file }
+import unix { SignalKind }
+import server/scenarios {
+  HostProcess, main_host, power_loss, read_file, set_disk_fault, start_command, write_file,
+}
 import ./book { Book }
 import ./book_file
 import ./main
@@ -31,6 +34,10 @@ fn rename(from: Path, to: Path) { main_host().run_function(() => io.rename(from,
 
 fn book_in(path: Str) -> Book {
   json.decode<Book>(read_file(path) else panic("there's no {path}"))
+}
+
+fn is_home_untouched() -> Bool {
+  main_host().run_function(() => io.list_names("/home/ann")) == ["diary.txt"]
 }
 
 fn has_printed(program: HostProcess, book: Book) -> Bool {
@@ -87,7 +94,7 @@ test "a run that saves its book, even at a second try, makes nothing in the home
     if each(false, true) { main_host().edit_disk(disk => disk.failing_changes = [0]) }
     program.type_text(closing_keys + "q")
     expect program.wait_for_exit(5s) == 0 and book_in("card/site.json") == closed_site()
-    expect main_host().run_function(() => io.list_names("/home/ann")) == ["diary.txt"]
+    expect is_home_untouched()
   })
 }
 
@@ -153,5 +160,122 @@ test "however the last save fails and the program is stopped, one new file has t
 
     power_loss()
     expect book_in(path) == closed_site()
+  })
+}
+
+test "a save that's under way at q and fails makes no copy, if the last try works" with scenarios {
+  with_card(() => {
+    program = open("card/site.json")
+    set_disk_fault(:stalled("card/site.json"))
+    press(program, "t7\r", "Saving…")
+    program.type_text("q")
+    _ = tasks.sleep(300ms)
+    main_host().edit_disk(disk => disk.failing_changes = [0])
+    set_disk_fault(:ok)
+    expect program.wait_for_exit(1s) == 0 and book_in("card/site.json").tolerance == 7
+    expect is_home_untouched()
+  })
+}
+
+test "a save that was given up makes no copy, even if an earlier one had failed" with scenarios {
+  with_card(() => {
+    program = open("card/site.json")
+    if each(false, true) {
+      main_host().edit_disk(disk => disk.failing_changes = [0])
+      press(program, closing_keys, "NOT SAVED")
+      set_disk_fault(:stalled("card/site.json"))
+    } else {
+      set_disk_fault(:stalled("card/site.json"))
+      program.type_text(closing_keys)
+    }
+
+    press(program, "q", "still saving")
+    program.signal(:int)
+    expect program.wait_for_exit(1s) == 1 and has_printed(program, closed_site())
+    expect is_home_untouched()
+  })
+}
+
+test "a slow copy is announced and waited for, and only Ctrl-C gives it up" with scenarios {
+  with_card(() => {
+    program = open("card/site.json")
+    rename("card", "pulled")
+    before = all_files()
+    set_disk_fault(:stalled("/home/ann"))
+    press(program, closing_keys + "q", "still saving")
+    signal: SignalKind = each(:int, :term, :hup, :quit)
+    program.signal(signal)
+    if signal is :int {
+      expect program.wait_for_exit(1s) == 1
+      expect program.terminal_output().contains("no copy could be made")
+      set_disk_fault(:ok)
+      expect all_files() == before
+    } else {
+      expect program.wait_for_exit(1h) is none
+      set_disk_fault(:ok)
+      expect program.wait_for_exit(1s) == 1 and book_in("{folder}/1-site.json") == closed_site()
+    }
+
+    expect has_printed(program, closed_site())
+  })
+}
+
+test "programs that all fail at once each get a copy of their own" with scenarios {
+  with_card(() => {
+    programs = List.filled_by(3, _ => open("card/site.json"))
+    rename("card", "pulled")
+    for index, program in programs { press(program, "t{index}\r", "NOT SAVED") }
+    set_disk_fault(:slow(100ms))
+    for program in programs { program.signal(:hup) }
+    for program in programs { expect program.wait_for_exit(1m) == 1 }
+
+    for index, program in programs {
+      own = List
+        .filled_by(3, at => "{folder}/{at + 1}-site.json")
+        .first_where(path => program.terminal_output().contains(path))
+      expect own is some(path) and book_in(path) == Book { ..site(), tolerance: index }
+    }
+  })
+}
+
+test "whatever fails during a copy, it's whole or absent, and it's there if it's named"
+    with scenarios {
+  with_card(() => {
+    write_file("{folder}/1-site.json", "Earlier.")
+    program = open("card/site.json")
+    rename("card", "pulled")
+    press(program, closing_keys, "NOT SAVED")
+    simulate(() => {
+      program.type_text("q")
+      _ = program.wait_for_exit(1m)
+    })
+
+    power_loss()
+    path = "{folder}/2-site.json"
+    expect read_file("{folder}/1-site.json") == "Earlier."
+    if read_file(path) is not none or program.terminal_output().contains("there's a copy") {
+      expect book_in(path) == closed_site()
+    }
+  })
+}
+
+test "a name with no room for the number loses its start" with scenarios {
+  with_card(() => {
+    program = open("card/{"ក".repeat(83)}.json")
+    rename("card", "pulled")
+    program.type_text("t7\rq")
+    expect program.wait_for_exit(5s) == 1
+    expect book_in("{folder}/1-{"ក".repeat(82)}.json") == Book { tolerance: 7 }
+  })
+}
+
+test "with no home folder, nothing is written and the book is still printed" with scenarios {
+  with_card(() => {
+    program = open("HOME={each("", "/home/bob")} card/site.json")
+    rename("card", "pulled")
+    before = all_files()
+    program.type_text(closing_keys + "q")
+    expect program.wait_for_exit(5s) == 1 and has_printed(program, closed_site())
+    expect program.terminal_output().contains("no copy could be made") and all_files() == before
   })
 }

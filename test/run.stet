@@ -14,8 +14,16 @@ fn wait_for(terminal: net.Conn, edit screen: tui.Pane, text: Str) {
   }
 }
 
-// Opens the book, types each group of keys and waits for its text, and then quits.
-fn session(book: Str, steps: [(Str, Str)]) {
+// Types each group of keys, and waits for its text.
+fn play(terminal: net.Conn, edit screen: tui.Pane, steps: [(Str, Str)]) {
+  for (keys, expected) in steps {
+    terminal.add(keys.bytes)
+    wait_for(terminal, edit screen, expected)
+  }
+}
+
+// The program's home folder is the one that this script runs in.
+fn start(book: Str) -> exec.Child {
   program = settings.program("PROGRAM") else panic("PROGRAM isn't set")
   options = exec.Start {
     input: :terminal,
@@ -23,23 +31,38 @@ fn session(book: Str, steps: [(Str, Str)]) {
     rows: 24,
     columns: 80,
     input_permit: exec.any_input(),
+    settings: [exec.EnvVar { name: "HOME", value: "." }],
   }
 
   :started(child) =
     exec.start("{program} {exec.any_argument(book)}", options) else panic("it didn't start")
+  child
+}
+
+// Opens the book, plays the steps, and then quits.
+fn session(book: Str, steps: [(Str, Str)]) {
+  child = start(book)
   terminal = Exec.stream(child, :input) else panic("it has no terminal")
   var screen = tui.Pane.new(80, 24, 0)
   wait_for(terminal, edit screen, "Level book")
-  for (keys, expected) in steps {
-    terminal.add(keys.bytes)
-    wait_for(terminal, edit screen, expected)
-  }
-
+  play(terminal, edit screen, steps)
   terminal.add("q".bytes)
 
   // Read to the end, since it can't end while the terminal's buffer is full.
   while tasks.limit_waits(30s, () => terminal.next()) is not none {}
   if not exec.wait_for_end(child) is :exited(0) { panic("it didn't end cleanly") }
+}
+
+// Opens card/site.json and takes its folder away. Then it plays the steps, and closes the terminal.
+fn lose_card_and_terminal(steps: [(Str, Str)]) {
+  child = start("card/site.json")
+  terminal = Exec.stream(child, :input) else panic("it has no terminal")
+  var screen = tui.Pane.new(80, 24, 0)
+  wait_for(terminal, edit screen, "Level book")
+  io.rename("card", "pulled")
+  play(terminal, edit screen, steps)
+  Net.close(terminal)
+  if not exec.wait_for_end(child) is :exited(1) { panic("it didn't exit with 1") }
 }
 
 // One open circuit of 100,000 readings, far more than a season's, down a bed that falls 1 mm a
@@ -82,4 +105,9 @@ fn main() {
     ("kT50000\r30.007\r", "Closing error -7 mm, spread over 50,000 positions"),
   ])
   session("large.json", [("", "from 1 m to 50000 m, falling 49992 mm")])
+
+  io.make_folders("card")
+  io.rename("large.json", "card/site.json")
+  lose_card_and_terminal([("t6\r", "NOT SAVED")])
+  session("levelbook-rescue/1-site.json", [("", "OUTSIDE TOLERANCE: closing error -7 mm")])
 }
