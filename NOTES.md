@@ -1,10 +1,10 @@
 # Notes
 
 ## Open questions
-- **Is one more exception to rule 7 acceptable?** Esc, then `[` or a capital `O` or `P`, and then a
-  third key, all arriving together, can be exactly what a terminal sends for an arrow, a function key
-  or a reply. They're still read that way, or else the arrows wouldn't work. None of those three
-  keys does anything in the table, so it takes a second slip.
+- **Is one more exception to rule 7 acceptable?** Esc, then `[`, `]`, `_` or a capital `O` or `P`, and
+  then a third key, all arriving together, can be exactly what a terminal sends for an arrow, a
+  function key or a reply. They're still read that way, or else the arrows wouldn't work. None of
+  those five keys does anything in the table, so it takes a second slip.
 
 ## Rules that always hold
 1. Every height follows from a known point and my readings. A reading that can't be traced back to

@@ -130,5 +130,5 @@ If `d` or `u` arrives together with Esc, only the Esc counts, so that Alt-D can'
 the letter again. Keys also arrive together if they've had to wait for a slow disk, which they do for
 one step of a save: the rename that puts the new file in place.
 
-If Esc, then `[`, `O` or `P`, and then another key all arrive together, they can be taken for one of
-the terminal's own codes, such as an arrow's.
+If Esc, then `[`, `]`, `_`, `O` or `P`, and then another key all arrive together, they can be taken
+for one of the terminal's own codes, such as an arrow's.
