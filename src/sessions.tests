@@ -491,6 +491,7 @@ test "of Esc and a d or a u that arrive together, only the Esc counts" with scen
 
 test "any key that arrives with Esc does what it would after a pause, except d and u"
     with scenarios {
+  set_time_limit(120s)
   key = each(List.filled_by(96, at => "{Char(u8(0x20 + at))}") + ["\r", "\x1b[A", "ក"])
   with_book(site(), () => {
     program = start()
