@@ -1,14 +1,12 @@
 # Notes
 
 ## Open questions
-- **Is one more exception to rule 7 acceptable?** Esc, then `[`, `]`, `_` or a capital `O` or `P`, and
-  then a third key, all arriving together, can be exactly what a terminal sends for an arrow, a
-  function key or a reply. They're still read that way, or else the arrows wouldn't work. None of
-  those five keys does anything in the table, so it takes a second slip.
+None.
 
 ## Rules that always hold
-1. Every height follows from a known point and my readings. A reading that can't be traced back to
-   a known point gets no height.
+1. Every height follows from a known point and my readings, and passes through a peg only at that
+   peg's corrected height. A reading that can't be traced back to a known point gets no height. No
+   circuit vouches for itself, or rests on one that's open or flagged.
 2. A circuit's corrections are whole millimeters, are spread evenly over the instrument positions,
    and add up to exactly cancel its closing error. So it ends on the known height.
 3. A circuit outside the tolerance is flagged, and none of its heights is adjusted.
@@ -17,12 +15,18 @@
 5. No reading that I've entered is lost or changed behind my back. I can undo a slip, and I'm told
    if the book couldn't be saved.
 6. Names that differ only by invisible characters are one name.
-7. The same keys make the same book however they're bunched in time, apart from `d` and `u` straight
-   after Esc.
+7. The same keys make the same book however they're bunched in time, apart from `d`, `p` and `u`
+   straight after Esc. The other exception is Esc, then `[`, `]`, `_`, `O` or `P`, and then a third
+   key, all together, which can be one of a terminal's own codes and are then read that way.
 8. When a last save fails and my home folder can be written, the whole book is left in a file there,
    and no other file is harmed.
 9. If the book is unsaved when the screen closes, a save of that very book is tried, unless one under
    way saves it or Ctrl-C gives up.
+10. Only a foresight is marked as a peg. No name is both a known point and a peg, or is marked in two
+    rows.
+11. Marking or unmarking a peg changes no height or closing error in its own circuit, or above it.
+12. Raising all the known points by one amount raises every height by that amount, and changes no
+    closing error, flag or flow.
 
 ## Other rules
 - The tolerance is one number of millimeters for the whole book, whatever a circuit's length. A new
@@ -34,7 +38,21 @@
 - An intermediate sight on a known point is a check. If its corrected height, or else its measured
   one, differs from the known height by more than the tolerance, a warning under its row says by how
   much, above any other remark. A row with no height gets none. It changes no height, flag or flow.
-- A corrected point doesn't become a known one by itself. To start a circuit there, enter it with `k`.
+- A corrected point doesn't become a known one by itself. To start a circuit there, mark its
+  foresight as a peg with `p`, or enter it with `k`.
+- `p` puts a mark on or takes it off, as one change. The mark stays with its row, even if that's edited
+  to another name, and goes when the row is deleted.
+- A `p`, a `k` or an edit that would break rule 10 is refused with the reason. A file that breaks it,
+  once its names are cleaned, is invalid, and the message names the point.
+- A peg's height is its row's corrected height, as the book is now. Below the end of that row's
+  circuit it counts as a known point, for starting, closing and checking, and its name is bold like
+  one. Anywhere else, and everywhere while it has no corrected height, it's an ordinary point.
+- Pegs aren't listed among the known points, or counted when a blank Point is filled in.
+- A marked row says its peg's height or that it has none, and a backsight that starts a circuit from a
+  peg names that peg's row. Those go above any other remark.
+- A backsight on a peg that's marked above it and isn't corrected says so, where it would otherwise
+  say that it must be on a known point or the last foresight's.
+- In the file, a marked reading has `"peg": true`, and nothing is written for the others.
 - A row that's out of order is kept, and says what's wrong. It leaves its circuit open, and there
   are no heights until the next backsight on a known point.
 - Names are matched exactly, with their case and the spaces inside them, once the spaces around them
@@ -58,8 +76,8 @@
   least five tolerances tall, so that noise doesn't look like a slope.
 - The table cuts names before numbers: a channel's first, and then a point's, from 12 columns down
   to 5. A number that still doesn't fit ends in an ellipsis.
-- Esc and a key that arrive together are those two keys, in a dialog, the help or the table. With `d`
-  or `u`, only the Esc counts. Together means within 50 ms, or while the screen is held up.
+- Esc and a key that arrive together are those two keys, in a dialog, the help or the table. With `d`,
+  `p` or `u`, only the Esc counts. Together means within 50 ms, or while the screen is held up.
 - Undo goes back as far as the start of this run.
 - The book is saved in the file that the user names.
 - A file that isn't a valid book is refused and left alone. One that another program has changed
