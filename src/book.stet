@@ -12,7 +12,13 @@ pub type Sight = backsight | intermediate | foresight
 // A place on a channel's bed.
 pub data Station { channel: Name, distance: Millimeters }
 
-pub data Reading { sight: Sight, point: Name, staff: Millimeters, station: Station? = none }
+pub data Reading {
+  sight: Sight,
+  point: Name,
+  staff: Millimeters,
+  station: Station? = none,
+  is_peg: Bool = false,  // whether later circuits may rest on this row's corrected height
+}
 
 pub data Book {
   tolerance: Tolerance = 10,
@@ -21,7 +27,12 @@ pub data Book {
 }
 
 pub Station is Json { distance as "distance_mm" }
-pub Reading is Json { staff as "staff_mm" }
+
+pub Reading is Json {
+  omits_defaults = true
+  staff as "staff_mm"
+  is_peg as "peg"
+}
 
 pub Book is Json {
   is_saved = true

@@ -1,5 +1,5 @@
 import system { FakeDisk }
-import ./samples { back, book_of, on_bed }
+import ./samples { back, book_of, fore, on_bed, peg }
 
 with Fs, Disk, FileInfo, FileControl = FakeDisk.new()
 
@@ -23,6 +23,12 @@ test "the file names its units" {
     == `{"tolerance_mm":10,"known_heights_mm":{"BM1":20000,"BM2":19000},"readings":[`
       + `{"sight":"intermediate","point":"Bed","staff_mm":2100,`
       + `"station":{"channel":"East","distance_mm":5000}}]}`
+}
+
+test "only a marked reading has anything in the file about pegs" {
+  expect json.encode([peg("P1", 0), fore("P2", 0)])
+    == `[{"sight":"foresight","point":"P1","staff_mm":0,"peg":true},`
+      + `{"sight":"foresight","point":"P2","staff_mm":0}]`
 }
 
 test "a file that isn't a valid book is refused" {

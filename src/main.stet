@@ -15,6 +15,7 @@ import ./app { App }
 import ./autosave { Tray, TrayState }
 import ./book { Book }
 import ./book_file { BookFile }
+import ./pegs
 import ./rescue
 import ./view
 
@@ -50,8 +51,11 @@ claim never uses Tray.take_next except [autosave.keep_saving]
 claim never uses Tray.close except [autosave.hand_in]
 
 fn load(path: Path) -> State {
+  claim if succeeds { pegs.are_sound(result.app.survey.book) }
+
   var (file, book) = book_file.open(path)
   book.clean_names()
+  pegs.check_book(book)
   State { app: App.new(book), file }
 }
 

@@ -2,8 +2,8 @@
 import sockets { FakeSignals }
 import system { FakeDisk, FakeEnv, FakeLog, FakeStdin, FakeStdout }
 import unix { FakeTerminal }
-import ./book { Book }
-import ./samples { back, book_of, closed_site, on_bed, site }
+import ./book { Book, Reading }
+import ./samples { back, book_of, closed_site, on_bed, peg, site, two_days }
 import ./screens
 
 with Env = FakeEnv { vars: Map(), arguments: ["book.json"] },
@@ -99,6 +99,48 @@ test "a file that knows a point twice opens if the heights agree, and is otherwi
   }
 
   expect Fs.files["book.json"] == contents
+}
+
+test "a file that breaks a rule of pegs is refused and left alone, and the point is named" {
+  run_as_written()
+  var book = two_days()
+  reason = match each(0..6) {
+    0 => {
+      book.known_heights[each("P2", "P\u{200b}2 ")] = 19_502
+      "P2 can't be both a known point and a peg."
+    }
+    1 => {
+      book.readings[5].is_peg = true
+      "BM1 can't be both a known point and a peg."
+    }
+    2 => {
+      book.readings[13] = peg(each("P2", " P\u{200b}2"), 1346)
+      "P2 can't be a peg twice: it's marked in row 4."
+    }
+    3 => {
+      book.readings[2].is_peg = true
+      "P1 can't be a peg in row 3: only a foresight can."
+    }
+    4 => {
+      book.readings[7].is_peg = true
+      "A can't be a peg in row 8: only a foresight can."
+    }
+    else => {
+      book.readings += [peg("ប្រឡាយ 2", 1000), peg("ប្រឡាយ 2", 1000)]
+      "ប្រឡាយ 2 can't be a peg twice: it's marked in row 15."
+    }
+  }
+
+  contents = book_file.encode(book)
+  Fs.files["book.json"] = copy contents.bytes
+  expect main() == 1 and Fs.files["book.json"] == contents
+  expect Log.lines == ["levelbook: can't open the book: {reason}"]
+}
+
+test "a file's pegs are kept when it's opened" {
+  run_as_written()
+  Fs.files["book.json"] = book_file.encode(two_days()).into_bytes()
+  expect load("book.json").app.survey.book == two_days()
 }
 
 test "the last change is saved, however soon and however the program ends" {

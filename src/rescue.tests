@@ -11,7 +11,7 @@ import server/scenarios {
 import ./book { Book }
 import ./book_file
 import ./main
-import ./samples { book_of, closed_site, closing_keys, site }
+import ./samples { book_of, closed_site, closing_keys, site, two_days }
 import ./sessions { Stop, press }
 
 const folder = "/home/ann/levelbook-rescue"
@@ -65,6 +65,19 @@ test "a book whose folder has gone is copied to the home folder, under the next 
     expect second.terminal_output().contains("{folder}/2-site.json")
     expect book_in("{folder}/2-site.json") == entered
     expect book_in("{folder}/1-site.json") == closed_site()
+  })
+}
+
+test "a copy and a printed book keep the pegs" with scenarios {
+  with_card(() => {
+    write_file("card/site.json", book_file.encode(two_days()))
+    program = open("card/site.json")
+    rename("card", "pulled")
+    press(program, "t7\r", "NOT SAVED")
+    program.type_text("q")
+    entered = Book { ..two_days(), tolerance: 7 }
+    expect program.wait_for_exit(5s) == 1 and has_printed(program, entered)
+    expect book_in("{folder}/1-site.json") == entered
   })
 }
 

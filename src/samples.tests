@@ -15,6 +15,10 @@ pub fn fore(point: Name, staff: Millimeters) -> Reading {
   Reading { sight: :foresight, point, staff }
 }
 
+pub fn peg(point: Name, staff: Millimeters) -> Reading {
+  Reading { ..fore(point, staff), is_peg: true }
+}
+
 // BM1 is known to be at 20 m and BM2 at 19 m, and the tolerance is 10 mm.
 pub fn book_of(readings: List<Reading>) -> Book {
   Book { known_heights: Map.of_pairs([("BM1", 20_000), ("BM2", 19_000)]), readings }
@@ -55,6 +59,29 @@ pub const closing_keys = "fBM1\r1.497\r\r"
 
 pub fn closed_site() -> Book {
   Book { ..site(), readings: site().readings + [fore("BM1", 1497)] }
+}
+
+// The first day fixes the peg P2 in row 4, and the second starts from it in row 10.
+pub fn two_days() -> Book {
+  Book {
+    known_heights: Map.of_pairs([("BM1", 20_000)]),
+    readings: [
+      back("BM1", 1500),
+      fore("P1", 1800),
+      back("P1", 1400),
+      peg("P2", 1594),
+      back("P2", 1700),
+      fore("BM1", 1200),
+      back("BM1", 1300),
+      Reading { ..on_bed("East", 0, 2000), point: "A" },
+      fore("BM1", 1300),
+      back("P2", 1200),
+      Reading { ..on_bed("East", 400_000, 1500), point: "B" },
+      fore("T1", 1300),
+      back("T1", 1450),
+      fore("P2", 1346),
+    ],
+  }
 }
 
 // Spaces of several widths, joiners, direction marks, a soft hyphen and a byte-order mark.
