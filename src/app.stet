@@ -1,8 +1,9 @@
 // The state of the interface, and what the user can do to it.
-import ./book { Book, Change, Name, Sight }
+import ./book { Book, Change, Name, Reading, Sight }
 import ./channel
 import ./forms { Complaint, Form, ReadingForm }
 import ./lengths { meters }
+import ./pegs
 import ./survey { Survey }
 
 pub data Dialog { form: Form, complaint: Complaint? = none }
@@ -32,9 +33,14 @@ pub type App {
     if old @save_state is :failed(_) { @save_state is :failed(_) }
   }
 
-  // Only these three change the book, and each has a claim that says how.
-  claim every pub method except [submit, delete_selected, undo] {
+  // Only these four change the book, and each has a claim that says how.
+  claim every pub method except [submit, delete_selected, toggle_peg, undo] {
     identical(@survey.book, old @survey.book)
+  }
+
+  // Nothing leaves a mark where it may not be. An undo only goes back to an earlier book.
+  claim every pub method except [undo] {
+    if pegs.are_sound(old @survey.book) { pegs.are_sound(@survey.book) }
   }
 
   // Whatever changes the book also adds one undo, which puts the book back as it was.
@@ -104,6 +110,35 @@ pub fn App.delete_selected(edit self) {
   if not @survey.book.readings.is_empty() { @make_change(:remove(@selected)) }
 }
 
+// Marks the selected row as a peg or takes its mark off, or else says why it can't be one.
+pub fn App.toggle_peg(edit self) {
+  claim if (old @survey.book).readings.get(old @selected) is some(before) {
+    asked = (old @survey.book).after(:replace(old @selected, Reading {
+      ..before,
+      is_peg: not before.is_peg,
+    }))
+
+    if pegs.are_sound(old @survey.book) {
+      if pegs.are_sound(asked) {
+        book.is_same(@survey.book, asked)
+      } else {
+        identical(@survey.book, old @survey.book) and @undos.size == (old @undos).size
+      }
+    }
+  } else {
+    identical(@survey.book, old @survey.book)
+  }
+
+  reading = @survey.book.readings.get(@selected) else return
+  change = Change.replace(@selected, Reading { ..reading, is_peg: not reading.is_peg })
+  pegs.check_change(@survey.book, change) catch e {
+    @notice = e.reason()
+    return
+  }
+
+  @make_change(change)
+}
+
 // Makes the dialog's change and closes it, or else leaves it open with a complaint.
 pub fn App.submit(edit self) {
   claim if old @dialog is some(typed) and typed.form.to_change(old @survey.book) returns asked {
@@ -164,6 +199,8 @@ fn App.apply(edit self, change: Change) -> Change {
 fn describe(change: Change, undo: Change) -> Text {
   match change {
     :insert(row, reading) => "Row {row + 1} added: {reading.sight} on {reading.point}."
+    :replace(row, reading) if undo is :replace(_, before) and before.is_peg != reading.is_peg =>
+      "Row {row + 1} is {if reading.is_peg { "now" } else { "no longer" }} a peg."
     :replace(row, _) => "Row {row + 1} changed."
     :remove(row) => "Row {row + 1} deleted."
     :set_known_height(point, none) => "{point} is no longer a known point."

@@ -1,7 +1,7 @@
 // Types whole commands into the screen, and follows them in a plain model of the book.
 import ./book { Reading, Station }
 import ./lengths { Millimeters, short_meters }
-import ./samples { book_of, channel_circuit }
+import ./samples { book_of, channel_circuit, fore, peg }
 import ./screens
 
 // With so few names, commands often meet.
@@ -25,6 +25,7 @@ type Command =
   | retype(Entry)
   | abandon(Entry)
   | delete
+  | toggle_peg
   | set_known(Place, Millimeters)
   | forget_known(Place)
   | set_tolerance(u8)
@@ -49,6 +50,12 @@ fn Entry.reading(self, sight: Sight) -> Reading {
   Reading { sight, point: @point.title, staff: @staff, station }
 }
 
+fn breaks_a_rule(book: Book) -> Bool {
+  marked = book.readings.filter(reading => reading.is_peg)
+  names = book.known_heights.keys() + marked.map(reading => reading.point)
+  Set.of(names).size < names.size or marked.any(reading => reading.sight is not :foresight)
+}
+
 // An undo goes back to a whole copy of the book.
 type Model { book: Book, earlier: List<Book> = [] }
 
@@ -67,7 +74,8 @@ fn Model.follow(edit self, command: Command, row: Size) -> Text {
     }
     :retype(entry) => {
       if not has_rows { return "e" }
-      next.readings[row] = entry.reading(next.readings[row].sight)
+      before = @book.readings[row]
+      next.readings[row] = Reading { ..entry.reading(before.sight), is_peg: before.is_peg }
       "e{entry.keys()}\r"
     }
     :abandon(entry) => return "{if has_rows { "e" } else { "i" }}{entry.keys()}{escape}"
@@ -75,6 +83,11 @@ fn Model.follow(edit self, command: Command, row: Size) -> Text {
       if not has_rows { return "d" }
       _ = next.readings.remove(row)
       "d"
+    }
+    :toggle_peg => {
+      if not has_rows { return "p" }
+      next.readings[row].is_peg = not next.readings[row].is_peg
+      "p"
     }
     :set_known(point, height) => {
       next.known_heights[point.title] = height
@@ -96,6 +109,11 @@ fn Model.follow(edit self, command: Command, row: Size) -> Text {
     :down => return "\x1b[B"
   }
 
+  // A dialog that's refused stays open.
+  if breaks_a_rule(next) {
+    return if command is :toggle_peg { keys } else { keys + escape }
+  }
+
   @earlier.push(replace(edit @book, next))
   keys
 }
@@ -105,7 +123,17 @@ test "the book is what was typed, and each undo goes back one step" (
   commands: Commands,
 ) {
   set_time_limit(120s)
-  var model = Model { book: if starts_empty { Book {} } else { book_of(channel_circuit(7)[..3]) } }
+  check_commands(if starts_empty { Book {} } else { book_of(channel_circuit(7)[..3]) }, commands)
+}
+
+// Few generated commands get as far as two marks that could clash.
+test "that holds for a book that has pegs too" (commands: Commands) {
+  set_time_limit(120s)
+  check_commands(book_of([fore("bm1", 1), peg("bm1", 2), peg("Gate 2", 3)]), commands)
+}
+
+fn check_commands(start: Book, commands: Commands) {
+  var model = Model { book: start }
   var screen = screens.open(model.book, (60, 12))
   for command in commands {
     _ = screen.press(model.follow(command, screen.app.selected))

@@ -39,7 +39,7 @@ fn title_of(form: Form) -> Text {
 // Returns true at Enter in the last field.
 fn reading_fields(edit form: ReadingForm, book: Book) -> Bool {
   var sight: Size = Int(form.sight)
-  ui.tabs("sight", Sight.all.map(each => each.name), edit sight)
+  ui.tabs(Field.sight.name, Sight.all.map(each => each.name), edit sight)
   form.sight = Sight.all[sight]
 
   ui.autofocus(Field.point.name)

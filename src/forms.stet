@@ -1,8 +1,10 @@
 // What's being typed into a dialog, and how it becomes a change to the book.
 import ./book { Book, Change, Name, Reading, Sight, Station, name_in, trim }
 import ./lengths { Mistake }
+import ./pegs
 
 pub table Field | title: Str  | unit: Str {
+  sight         | "Sight"     | ""
   point         | "Point"     | ""
   staff         | "Reading"   | "m"
   distance      | "Distance"  | "m"
@@ -45,17 +47,27 @@ pub fn ReadingForm.to_edit(row: Size, reading: Reading) -> ReadingForm {
 pub type Form = reading(ReadingForm) | known_point(KnownPointForm) | tolerance(Text)
 
 pub fn Form.to_change(self, book: Book) -> Change {
-  match self {
+  change: Change = match self {
     :reading(form) => form.to_change(book)
     :known_point(form) => form.to_change(book)
     :tolerance(typed) => :set_tolerance(parse(:tolerance, typed, lengths.parse_tolerance))
   }
+
+  pegs.check_change(book, change) catch e {
+    fail Complaint {
+      field: if e is :not_foresight(_, _) { :sight } else { :point },
+      message: e.reason(),
+    }
+  }
+
+  change
 }
 
 fn ReadingForm.to_change(self, book: Book) -> Change {
   point = parse_name(:point, @point, @suggested_point(book))
   staff = parse(:staff, @staff, lengths.parse_staff_reading)
-  var reading = Reading { sight: @sight, point, staff }
+  is_peg = not @is_new and book.readings[@row].is_peg
+  var reading = Reading { sight: @sight, point, staff, is_peg }
   if not is_blank(@distance) {
     distance = parse(:distance, @distance, lengths.parse_meters)
     reading.station = Station {

@@ -2,6 +2,7 @@
 import extra/term_ui as ui
 import ./styles
 
+// One more line would hide NOT SAVED on a screen of 24 rows.
 const entries = [
   ("k", "Add, change or remove a point whose height is known."),
   (
@@ -13,13 +14,13 @@ const entries = [
     "f",
     "Foresight: the last reading before the instrument moves. On a known point, it closes the circuit.",
   ),
+  ("p", "Mark or unmark a foresight as a peg that later circuits can use."),
   ("B I F", "The same, but above the selected row and not at the end."),
   ("↑ ↓", "Select a row. So do Page Up, Page Down, Home and End."),
   ("e d u", "Edit the row, delete it, or undo the last change."),
   ("t", "Set the team's tolerance."),
   ("c", "Show the next channel."),
   ("q", "Quit. The book is saved as you go."),
-  ("", ""),
   ("Scope", "The telescope's height at this position."),
   (
     "mm",

@@ -1,6 +1,6 @@
 // Which rows are marked as pegs, and which may be. A peg's height is worked out in sheet.
 import system
-import ./book { Book, Name, Reading }
+import ./book { Book, Change, Name, Reading }
 
 pub type BadPeg =
   | not_foresight(point: Name, row: Size)
@@ -63,6 +63,31 @@ pub fn check_book(book: Book) {
   for row, reading in book.readings {
     if reading.is_peg { check_mark(book, row, reading, rows[reading.point]) }
   }
+}
+
+// Refuses a change that would leave the marks unsound.
+pub fn check_change(book: Book, change: Change) {
+  require book.can_apply(change)
+  claim if are_sound(book) { succeeds == are_sound(book.after(change)) }
+
+  match change {
+    :insert(row, reading) if reading.is_peg => {
+      if row_of(book, reading.point) is some(other) {
+        fail BadPeg.marked_twice(reading.point, other)
+      }
+
+      check_mark(book, row, reading, row)
+    }
+    :replace(row, reading) if reading.is_peg =>
+      check_mark(book, row, reading, row_of(book, reading.point) else row)
+    :set_known_height(point, some(_)) if row_of(book, point) is not none =>
+      fail BadPeg.also_known(point)
+    :insert(_, _) | :replace(_, _) | :remove(_) | :set_known_height(_, _) | :set_tolerance(_) => {}
+  }
+}
+
+fn row_of(book: Book, point: Name) -> Size? {
+  book.readings.find_where(reading => reading.is_peg and reading.point == point)
 }
 
 // `first_row` is where the point is marked already, or else `row` itself.

@@ -22,6 +22,9 @@ pub fn Screen.press(edit self, keys: Str) -> Text {
   @frame().text()
 }
 
+// Selects the row that has this number in the table.
+pub fn Screen.go_to(edit self, number: Size) { _ = @press("\x1b[H" + "\x1b[B".repeat(number - 1)) }
+
 pub fn text_of(book: Book, size: (Int, Int) = (80, 24)) -> Text {
   var screen = open(book, size)
   screen.press("")

@@ -260,6 +260,8 @@ table Step  | groups: List<Str> {
   wrong_key | ["i", "\x1b"]
   look_at   | ["e", "\x1b"]
   help      | ["?", "\x1b"]
+  turn      | ["f", "T1\r1.2\r\r"]
+  mark      | ["p"]
   delete    | ["d"]
   undo      | ["u"]
 }
@@ -478,10 +480,10 @@ test "Esc and f that arrive together start a foresight, whatever was open" with 
   })
 }
 
-test "of Esc and a d or a u that arrive together, only the Esc counts" with scenarios {
+test "of Esc and a d, a p or a u that arrive together, only the Esc counts" with scenarios {
   with_book(site(), () => {
     program = start()
-    type_slowly(program, [closing_keys, each("e", "?", ""), "\x1b" + each("d", "u")])
+    type_slowly(program, [closing_keys, each("e", "?", ""), "\x1b" + each("d", "p", "u")])
     expect saved_book() == closed_site() and not screen(program).contains("Esc")
 
     type_slowly(program, ["d"])
@@ -489,7 +491,7 @@ test "of Esc and a d or a u that arrive together, only the Esc counts" with scen
   })
 }
 
-test "any key that arrives with Esc does what it would after a pause, except d and u"
+test "any key that arrives with Esc does what it would after a pause, except d, p and u"
     with scenarios {
   set_time_limit(120s)
   key = each(List.filled_by(96, at => "{Char(u8(0x20 + at))}") + ["\r", "\x1b[A", "ក"])
@@ -498,7 +500,7 @@ test "any key that arrives with Esc does what it would after a pause, except d a
     var one_by_one = screens.open(site())
     for opening in [closing_keys, "e", "?"] {
       type_slowly(program, [opening, "\x1b" + key])
-      for keys in [opening, "\x1b", if key == "d" or key == "u" { "" } else { key }] {
+      for keys in [opening, "\x1b", if key is "d" | "p" | "u" { "" } else { key }] {
         _ = one_by_one.press(keys)
       }
 
@@ -538,7 +540,7 @@ test "the same keys make the same book, however they're bunched in time" (steps:
         _ = tasks.sleep(gap.time)
         bunch.add(keys)
 
-        is_dropped = follows_escape and gap is not :paused and step is :delete | :undo
+        is_dropped = follows_escape and gap is not :paused and step is :delete | :mark | :undo
         if not is_dropped { _ = one_by_one.press(keys) }
         follows_escape = keys == "\x1b"
       }

@@ -47,8 +47,8 @@ fn intercept_alt(edit app: App, event: Event) -> Bool {
   app.escaped_at = if event is :key(:escape, _) { ui.elapsed() } else { none }
 
   match event {
-    // These change the book with no dialog, and may have been meant as Alt-D or Alt-U.
-    :key(:char('d' | 'u'), :plain) => came_with_escape
+    // These change the book with no dialog, and may have been meant as Alt-D, Alt-P or Alt-U.
+    :key(:char('d' | 'p' | 'u'), :plain) => came_with_escape
 
     // These two could have begun an arrow's code, so they still come as Alt. After the Esc, neither
     // has anything to do.
@@ -111,6 +111,7 @@ fn keys(edit app: App) {
   if ui.is_pressed(:char('e'), help: "edit") { app.edit_selected() }
   if ui.is_pressed(:char('d'), help: "delete") { app.delete_selected() }
   if ui.is_pressed(:char('k'), help: "known") { app.open(:known_point(KnownPointForm {})) }
+  if ui.is_pressed(:char('p')) { app.toggle_peg() }
   if ui.is_pressed(:char('t')) { app.open(:tolerance("")) }
   if ui.is_pressed(:char('c')) { app.select_next_channel() }
   if ui.is_pressed(:char('u'), help: "undo") { app.undo() }

@@ -27,6 +27,7 @@ test "the keys fit on one line, and ? explains the rest" {
     == "b back  i inter  f fore  e edit  d delete  k known  u undo  ? more  q quit"
   help = screen.press("?")
   expect help.contains("Backsight: the first reading") and help.contains("Esc close")
+  expect help.contains("p      Mark or unmark a foresight as a peg")
   expect not screen.press("\x1b").contains("Esc close")
 }
 
@@ -43,6 +44,7 @@ table Step      | keys: Str {
   set_known     | "kBM1\r20\r"
   tighten       | "t0\r"
   change        | "e"
+  mark          | "p"
   delete        | "d"
   undo          | "u"
   next_channel  | "c"
