@@ -18,7 +18,7 @@ fn crest_at(points: [BedPoint], tolerance: Tolerance = 10) -> Millimeters? {
 
 fn east_flow(readings: List<Reading>) -> Flow {
   survey = book_of(readings)
-  flow(bed(survey, sheet.work_out(survey), "East"), survey.tolerance)
+  flow(bed(survey, Survey.new(survey).lines, "East"), survey.tolerance)
 }
 
 test "a channel drains toward its lower end, in whatever order it was read" {
@@ -98,6 +98,6 @@ test "each channel has its own points" {
     on_bed("West", 5000, 2200),
   ])
   expect names(survey) == ["West", "East"]
-  expect bed(survey, sheet.work_out(survey), "West").map(point => (point.row, point.height))
+  expect bed(survey, Survey.new(survey).lines, "West").map(point => (point.row, point.height))
     == [(1, 19_500), (3, 19_300)]
 }

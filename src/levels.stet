@@ -1,4 +1,5 @@
-// Turns staff readings into heights, before any correction.
+// Turns staff readings into heights, before any correction. Throughout, `known` is the height that
+// the reading's point is known to have in that row, which may be a peg's.
 import ./book { Book, Reading }
 
 pub data Level {
@@ -13,15 +14,15 @@ pub table Gap   | message: Str {
   no_backsight  | "No height: this instrument position needs a backsight first."
 }
 
-pub fn starts_circuit(book: Book, reading: Reading) -> Bool {
-  reading.sight is :backsight and book.known_heights.has(reading.point)
+pub fn starts_circuit(reading: Reading, known: Int?) -> Bool {
+  reading.sight is :backsight and known is not none
 }
 
-pub fn gap_at(book: Book, row: Size) -> Gap? {
+pub fn gap_at(book: Book, row: Size, known: Int?) -> Gap? {
   require row < book.readings.size
 
   reading = book.readings[row]
-  if starts_circuit(book, reading) { return none }
+  if starts_circuit(reading, known) { return none }
   above = book.readings.get(row - 1)
   if reading.sight is :backsight {
     if above is some(last) and last.sight is :foresight and last.point == reading.point {
@@ -35,13 +36,13 @@ pub fn gap_at(book: Book, row: Size) -> Gap? {
 }
 
 // The rules of leveling, for one reading. `above` is the level of the reading above it.
-pub spec fn is_leveled(book: Book, row: Int, above: Level?, level: Level?) -> Bool {
+pub spec fn is_leveled(book: Book, row: Int, known: Int?, above: Level?, level: Level?) -> Bool {
   reading = book.readings.get(row) else return false
-  if reading.sight is :backsight and book.known_heights.get(reading.point) is some(known) {
+  if reading.sight is :backsight and known is some(height) {
     return level is some(own)
       and own.position == 1
-      and own.ground == known
-      and own.telescope == known + reading.staff
+      and own.ground == height
+      and own.telescope == height + reading.staff
   }
 
   last = book.readings.get(row - 1) else return level is none
@@ -63,40 +64,17 @@ pub spec fn is_leveled(book: Book, row: Int, above: Level?, level: Level?) -> Bo
     and own.ground == from.telescope - reading.staff
 }
 
-// Gives each reading its level, or none if it can't be traced back to a known point.
-pub fn levels(book: Book) -> List<Level?> {
-  claim result.size == book.readings.size
-  claim every row, level in result {
-    is_leveled(book, row, if row > 0 { result[row - 1] } else { none }, level)
-  }
-
-  // The table says what's wrong wherever the heights stop, and never under a row that has one.
-  claim every row, level in result {
-    if level is not none {
-      gap_at(book, row) is none
-    } else {
-      gap_at(book, row) is not none or (row > 0 and result[row - 1] is none)
-    }
-  }
-
-  var found = List<Level?>()
-  for row in 0..book.readings.size {
-    found.push(level_at(book, row, if row > 0 { found[row - 1] } else { none }))
-  }
-
-  found
-}
-
-fn level_at(book: Book, row: Size, above: Level?) -> Level? {
+// Returns none if the reading can't be traced back to a known point.
+pub fn level_at(book: Book, row: Size, known: Int?, above: Level?) -> Level? {
   require row < book.readings.size
-  claim is_leveled(book, row, above, result)
+  claim is_leveled(book, row, known, above, result)
 
   reading = book.readings[row]
-  if reading.sight is :backsight and book.known_heights.get(reading.point) is some(known) {
-    return Level { position: 1, telescope: known + reading.staff, ground: known }
+  if reading.sight is :backsight and known is some(height) {
+    return Level { position: 1, telescope: height + reading.staff, ground: height }
   }
 
-  if gap_at(book, row) is not none { return none }
+  if gap_at(book, row, known) is not none { return none }
   from = try above
   if reading.sight is :backsight {
     Level { ..from, position: from.position + 1, telescope: from.ground + reading.staff }

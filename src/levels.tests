@@ -1,4 +1,9 @@
 import ./samples { back, book_of, fore, inter }
+import ./survey { Survey }
+
+fn levels(book: Book) -> List<Level?> { Survey.new(book).lines.map(line => line?.level) }
+
+fn gap_in(book: Book, row: Size) -> Gap? { gap_at(book, row, Survey.new(book).known_height(row)) }
 
 fn grounds(readings: List<Reading>) -> List<Int?> {
   levels(book_of(readings)).map(level => level?.ground)
@@ -32,12 +37,12 @@ test "there are no heights from a backsight on the wrong point until the next kn
     back("BM2", 700),
   ]
   expect grounds(readings) == [20_000, 20_600, none, none, 19_000]
-  expect gap_at(book_of(readings), 2) == :unknown_point and gap_at(book_of(readings), 3) is none
+  expect gap_in(book_of(readings), 2) == :unknown_point and gap_in(book_of(readings), 3) is none
 }
 
 test "a reading with no backsight before it has no height" {
   expect grounds([inter("BM1", 900)]) == [none]
   readings: List<Reading> = [back("BM1", 1500), fore("T1", 900), fore("T2", 800)]
   expect grounds(readings) == [20_000, 20_600, none]
-  expect gap_at(book_of(readings), 2) == :no_backsight
+  expect gap_in(book_of(readings), 2) == :no_backsight
 }

@@ -1,6 +1,7 @@
 import ./book { Name, Reading }
 import ./closure { Adjustment }
-import ./samples { back, book_of, fore, inter }
+import ./samples { back, book_of, fore, inter, peg }
+import ./survey { Survey }
 
 // Three positions from BM1 and back to it, which close `error` millimeters high.
 fn circuit(error: Int) -> List<Reading> {
@@ -17,14 +18,16 @@ fn circuit(error: Int) -> List<Reading> {
 }
 
 fn corrected(readings: List<Reading>) -> List<Int?> {
-  work_out(book_of(readings)).map(line => line?.corrected)
+  Survey.new(book_of(readings)).lines.map(line => line?.corrected)
 }
 
 fn verdicts(readings: List<Reading>) -> List<Closure> {
-  work_out(book_of(readings)).filter_map(worked => {
-    line = try worked
-    if line.ends_circuit { line.closure } else { none }
-  })
+  var found = List<Closure>()
+  for row, worked in Survey.new(book_of(readings)).lines {
+    if worked is some(line) and line.last_row == row { found.push(line.closure) }
+  }
+
+  found
 }
 
 test "a circuit that closes within the tolerance is corrected, and ends on the known height" {
@@ -55,6 +58,39 @@ test "a circuit that's broken in the middle is open, though the book ends on a k
   var readings = circuit(0)
   readings[3].point = "T9"
   expect verdicts(readings) == [:open] and corrected(readings).all(height => height is none)
+}
+
+// Two positions from BM1 and back to it, by way of the peg P, which is measured at 19.600.
+fn fixing(error: Int) -> List<Reading> {
+  [back("BM1", 1500), peg("P", 1900), back("P", 1900), fore("BM1", 1500 - error)]
+}
+
+test "a later circuit starts from a peg's corrected height, and closes on it" {
+  expect corrected(fixing(6) + [back("P", 1000), inter("A", 1200), fore("P", 998)])
+    == [20_000, 19_597, 19_597, 20_000, 19_597, 19_395, 19_597]
+}
+
+test "a circuit can't close on a peg of its own" {
+  readings: List<Reading> = [back("BM1", 1500), peg("P", 1900), back("P", 1000), fore("P", 1000)]
+  expect verdicts(readings) == [:open]
+  expect verdicts(readings + fixing(3)[2..]) == [:adjusted(Adjustment { error: 3, positions: 3 })]
+}
+
+test "a peg is an ordinary point above its row" {
+  expect corrected([back("P", 1000), fore("BM1", 600)] + fixing(0))[..2] == [none, none]
+  expect verdicts([back("BM1", 1500), fore("P", 1900)] + fixing(0))[0] == :open
+}
+
+test "nothing rests on a peg whose circuit is open, flagged or without heights" {
+  above = each(fixing(11), copy fixing(0)[..3], copy fixing(0)[1..])
+  readings = above + [back("P", 1000), fore("BM1", 600), back("BM1", 1500), fore("P", 1900)]
+  expect corrected(readings).all(height => height is none) and verdicts(readings).last() == :open
+}
+
+test "a peg may be higher than a height that can be typed" {
+  far = 1_000_000_000
+  readings: List<Reading> = [back("BM1", far), peg("P", -far), back("P", -far), fore("BM1", far)]
+  expect corrected(readings + [back("P", 1), fore("P", 1)]).last() == 2 * far + 20_000
 }
 
 // A survey of made-up ground, in which the closing reading alone is off.

@@ -1,19 +1,34 @@
 // A book together with its worked-out lines, so that drawing the screen doesn't work them out
 // again.
 import ./book { Book }
+import ./pegs { PegRows }
 import ./sheet { Line }
 
-pub type Survey { pub readonly book: Book, pub readonly lines: List<Line?> }
+pub type Survey { pub readonly book: Book, peg_rows: PegRows, pub readonly lines: List<Line?> }
   // The heights are never stale.
-  claim @lines == sheet.work_out(@book)
+  claim pegs.are_rows_of(@book, @peg_rows)
+  claim @lines == sheet.work_out(@book, @peg_rows)
 
 pub fn Survey.new(take book: Book) -> Survey {
-  lines = sheet.work_out(book)
-  Survey { book, lines }
+  peg_rows = pegs.rows_in(book)
+  lines = sheet.work_out(book, peg_rows)
+  Survey { book, peg_rows, lines }
+}
+
+// The height of this row's point, if it counts as known there.
+pub fn Survey.known_height(self, row: Size) -> Int? {
+  require row < @book.readings.size
+
+  sheet.known_height(@book, @peg_rows, @lines, row)
 }
 
 pub fn Survey.flagged_circuits(self) -> Size {
-  @lines.count(worked => worked is some(line) and line.ends_circuit and line.closure is :flagged(_))
+  var count = 0
+  for row, worked in @lines {
+    if worked is some(line) and line.last_row == row and line.closure is :flagged(_) { count += 1 }
+  }
+
+  count
 }
 
 // An intermediate sight on a known point is a check. Returns how far above the known height it has
@@ -21,7 +36,7 @@ pub fn Survey.flagged_circuits(self) -> Size {
 pub fn Survey.failed_check(self, row: Size) -> Int? {
   require row < @book.readings.size
   claim if @book.readings[row].sight is :intermediate
-      and @book.known_heights.get(@book.readings[row].point) is some(known)
+      and @known_height(row) is some(known)
       and @lines[row] is some(line) {
     height = line.corrected else line.level.ground
     if known - @book.tolerance <= height <= known + @book.tolerance {
@@ -35,7 +50,7 @@ pub fn Survey.failed_check(self, row: Size) -> Int? {
 
   // No correction hides a blunder, or casts doubt on a sight that was measured exactly.
   claim if @book.readings[row].sight is :intermediate
-      and @book.known_heights.get(@book.readings[row].point) is some(known)
+      and @known_height(row) is some(known)
       and @lines[row] is some(line) {
     if result is none {
       (line.level.ground - known).abs() <= 2 * @book.tolerance
@@ -44,9 +59,8 @@ pub fn Survey.failed_check(self, row: Size) -> Int? {
     }
   }
 
-  reading = @book.readings[row]
-  if reading.sight is not :intermediate { return none }
-  known = try @book.known_heights.get(reading.point)
+  if @book.readings[row].sight is not :intermediate { return none }
+  known = try @known_height(row)
   line = try @lines[row]
   miss = (line.corrected else line.level.ground) - known
   if miss.abs() > @book.tolerance { miss } else { none }

@@ -108,7 +108,7 @@ fn cell(survey: Survey, row: Size, column: Column) -> Cell {
     :number => Cell { text: "{row + 1}", style: styles.muted }
     :point => Cell {
       text: reading.point,
-      style: Style { bold: survey.book.known_heights.has(reading.point) },
+      style: Style { bold: survey.known_height(row) is not none },
     }
     :back | :inter | :fore if column == column_for(reading.sight) => Cell {
       text: meters(reading.staff),
@@ -156,12 +156,12 @@ fn check_warning(survey: Survey, row: Size) -> Cell? {
 
 // What's written under a reading that ends a circuit, or that doesn't follow from the one above.
 fn remark(survey: Survey, row: Size) -> Cell? {
-  if levels.gap_at(survey.book, row) is some(gap) {
+  if levels.gap_at(survey.book, row, survey.known_height(row)) is some(gap) {
     return Cell { text: gap.message, style: styles.alarm }
   }
 
   line = try survey.lines[row]
-  if line.ends_circuit { verdict(line.closure) } else { none }
+  if line.last_row == row { verdict(line.closure) } else { none }
 }
 
 fn verdict(outcome: Closure) -> Cell {
