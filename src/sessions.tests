@@ -10,7 +10,7 @@ import server/scenarios {
 import ./book { Book }
 import ./book_file
 import ./main
-import ./samples { back, book_of, closed_site, closing_keys, fore, site }
+import ./samples { back, book_of, closed_site, closing_keys, fore, site, two_days }
 import ./screens
 
 pub fn screen(program: HostProcess) -> Text {
@@ -567,5 +567,29 @@ test "a save that's under way at the end, and then fails, isn't the last" with s
     expect program.wait_for_exit(1s) == stop.exit_code and saved_book().tolerance == 7
     expect main_host().edit_disk(disk => disk.failing_changes.is_empty())
     expect not program.terminal_output().contains("tolerance_mm")
+  })
+}
+
+test "a peg is saved with the book, and a file that also knows its name is refused" with scenarios {
+  var unmarked = two_days()
+  unmarked.readings[3].is_peg = false
+  with_book(unmarked, () => {
+    first = start()
+    press(first, "\x1b[A".repeat(10) + "p", "Peg at 19.502.")
+    first.type_text("q")
+    expect first.wait_for_exit(5s) == 0 and saved_book() == two_days()
+
+    second = start()
+    press(second, "", "Drains → from 0 m to 400 m, falling 100 mm (1 in 4,000).")
+    expect screen(second).contains("From the peg in row 4.")
+    second.type_text("q")
+    expect second.wait_for_exit(5s) == 0
+
+    saved = read_file("book.json") else panic("the book's file is gone")
+    by_hand = saved.replace(`"BM1": 20000`, `"BM1": 20000, "P2": 19502`)
+    write_file("book.json", by_hand)
+    third = start_command("book.json", has_terminal: true)
+    expect third.wait_for_exit(5s) == 1 and read_file("book.json") == by_hand
+    expect third.terminal_output().contains("P2 can't be both a known point and a peg.")
   })
 }

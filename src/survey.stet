@@ -22,6 +22,14 @@ pub fn Survey.known_height(self, row: Size) -> Int? {
   sheet.known_height(@book, @peg_rows, @lines, row)
 }
 
+// The earlier row in which this row's point is marked as a peg.
+pub fn Survey.peg_above(self, row: Size) -> Size? {
+  require row < @book.readings.size
+
+  peg_row = try @peg_rows.get(@book.readings[row].point)
+  if peg_row < row { peg_row } else { none }
+}
+
 pub fn Survey.flagged_circuits(self) -> Size {
   var count = 0
   for row, worked in @lines {

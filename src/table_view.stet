@@ -41,6 +41,7 @@ pub fn show(survey: Survey, selected: Size) -> Size {
     draw_row(widths, column => Cell { text: column.title, style: styles.strong })
     now_selected = ui.list("readings", count, selected, row => {
       draw_row(widths, column => cell(survey, row, column))
+      if peg_remark(survey, row) is some(note) { draw_note(widths[0], note) }
       if check_warning(survey, row) is some(note) { draw_note(widths[0], note) }
       if remark(survey, row) is some(note) { draw_note(widths[0], note) }
     })
@@ -148,6 +149,20 @@ table column_for(sight: Sight) -> Column {
   :foresight    => :fore
 }
 
+// What's written under a marked row, or a backsight that starts a circuit from one.
+fn peg_remark(survey: Survey, row: Size) -> Cell? {
+  reading = survey.book.readings[row]
+  if reading.is_peg {
+    height = survey.lines[row]?.corrected
+      else return Cell { text: "Peg, with no height until it's corrected.", style: styles.pending }
+    return Cell { text: "Peg at {meters(height)}.", style: styles.good }
+  }
+
+  if not levels.starts_circuit(reading, survey.known_height(row)) { return none }
+  peg_row = try survey.peg_above(row)
+  Cell { text: "From the peg in row {peg_row + 1}." }
+}
+
 fn check_warning(survey: Survey, row: Size) -> Cell? {
   miss = try survey.failed_check(row)
   side = if miss > 0 { "above" } else { "below" }
@@ -157,7 +172,13 @@ fn check_warning(survey: Survey, row: Size) -> Cell? {
 // What's written under a reading that ends a circuit, or that doesn't follow from the one above.
 fn remark(survey: Survey, row: Size) -> Cell? {
   if levels.gap_at(survey.book, row, survey.known_height(row)) is some(gap) {
-    return Cell { text: gap.message, style: styles.alarm }
+    text: Text = if gap is :unknown_point and survey.peg_above(row) is some(peg_row) {
+      "No height: the peg in row {peg_row + 1} isn't corrected."
+    } else {
+      gap.message
+    }
+
+    return Cell { text, style: styles.alarm }
   }
 
   line = try survey.lines[row]
