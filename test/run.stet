@@ -46,6 +46,10 @@ fn session(book: Str, steps: [(Str, Str)]) {
   var screen = tui.Pane.new(80, 24, 0)
   wait_for(terminal, edit screen, "Level book")
   play(terminal, edit screen, steps)
+  quit(child, terminal)
+}
+
+fn quit(child: exec.Child, terminal: net.Conn) {
   terminal.add("q".bytes)
 
   // Read to the end, since it can't end while the terminal's buffer is full.
@@ -81,6 +85,46 @@ fn large_book() -> Text {
   `{"known_heights_mm":{"BM1":80000},"readings":[` + readings.join(",") + `]}`
 }
 
+// 25,000 circuits, each of which goes out from the last one's peg to a new one, and back.
+fn chain_of_pegs() -> Text {
+  var readings = List<Text>(), start = "BM1"
+  for number in 1..=25_000 {
+    peg = "P{number}"
+    readings.push(`{"sight":"backsight","staff_mm":1500,"point":"` + start + `"}`)
+    readings.push(`{"sight":"foresight","staff_mm":1500,"point":"` + peg + `","peg":true}`)
+    readings.push(`{"sight":"backsight","staff_mm":1500,"point":"` + peg + `"}`)
+    readings.push(`{"sight":"foresight","staff_mm":1500,"point":"` + start + `"}`)
+    start = peg
+  }
+
+  `{"known_heights_mm":{"BM1":20000},"readings":[` + readings.join(",") + `]}`
+}
+
+// A new height for BM1 has to get through every peg to the last row within a second.
+fn raise_chain() {
+  io.save("chain.json", chain_of_pegs())
+  child = start("chain.json")
+  terminal = Exec.stream(child, :input) else panic("it has no terminal")
+  var screen = tui.Pane.new(80, 24, 0)
+  wait_for(terminal, edit screen, "100000 P24999             1.500           20.000    20.000")
+  play(terminal, edit screen, [("kBM1\r21", "Known points")])
+
+  entered = Clock.monotonic()
+  play(terminal, edit screen, [
+    ("\r", "100000 P24999             1.500           21.000    21.000"),
+  ])
+  taken = Clock.monotonic() - entered
+  if taken > 1s { panic("the last row took {taken} to follow") }
+
+  play(terminal, edit screen, [
+    ("p", "P24999 can't be a peg twice: it's marked in row 99994."),
+    ("\x1b[H\x1b[Bp", "Row 2 is no longer a peg."),
+    ("\x1b[F", "No height: the peg in row 99994 isn't corrected."),
+    ("u\x1b[F", "From the peg in row 99994."),
+  ])
+  quit(child, terminal)
+}
+
 fn main() {
   // This is the example in README.md.
   session("new.json", [
@@ -99,6 +143,19 @@ fn main() {
     ("\x1b", "b back"),
     ("d", "Row 4 deleted"),
   ])
+
+  // This is README.md's second day, with a p that comes together with Esc.
+  session("days.json", [
+    ("kBM1\r20\r" + "b\r1.500\r\r" + "fP1\r1.800\r\r", "19.700"),
+    ("\x1bp\x1bt", "The team's tolerance"),
+    ("10\rp", "Peg, with no height until it's corrected."),
+    ("b\r1.400\r\r" + "fBM1\r1.096\r\r", "Peg at 19.698."),
+  ])
+  session("days.json", [
+    ("bP1\r1.200\r\r" + "iC\r1.700\r80\rEast\r" + "fP1\r1.203\r\r", "19.198    19.201"),
+  ])
+
+  raise_chain()
 
   io.save("large.json", large_book())
   session("large.json", [
