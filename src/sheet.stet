@@ -1,5 +1,7 @@
 // Works out the whole table: each reading's height, how its circuit closed, and its corrected
 // height.
+part proofs/sheet
+
 import ./book { Book, Sight }
 import ./closure { Closure }
 import ./levels { Level }
@@ -54,21 +56,35 @@ pub fn work_out(book: Book, peg_rows: PegRows) -> List<Line?> {
   // Each circuit is finished before the next is begun, since that may rest on its pegs.
   var lines = List<Line?>()
   while lines.size < book.readings.size {
+    invariant is_finished(book, peg_rows, lines)
+
+    spec above = lines
     circuit = next_circuit(book, peg_rows, lines)
     if circuit.is_empty() {
       lines.push(none)
+      proof gap_is_finished(book, peg_rows, above, lines)
     } else {
       add_circuit(book, peg_rows, circuit, edit lines)
+      proof circuit_is_finished(book, peg_rows, above, circuit, lines)
     }
   }
 
   lines
 }
 
-// The levels of the circuit that starts just below these lines, which are none if none does.
+// The levels of the circuit that starts just below these lines. It's empty if none starts there.
 fn next_circuit(book: Book, peg_rows: PegRows, lines: [Line?]) -> List<Level> {
+  require lines.size <= book.readings.size
+  claim follows_on(book, peg_rows, lines, result)
+  claim goes_no_further(book, peg_rows, lines, lines.size + result.size, result.last())
+  claim if result.is_empty() and book.readings.get(lines.size) is some(reading) {
+    not levels.starts_circuit(reading, known_height(book, peg_rows, lines, lines.size))
+  }
+
   var circuit = List<Level>()
   for row in lines.size..book.readings.size {
+    invariant lines.size + circuit.size == row and follows_on(book, peg_rows, lines, circuit)
+
     known = known_height(book, peg_rows, lines, row)
     if row > lines.size and levels.starts_circuit(book.readings[row], known) { break }
     circuit.push(levels.level_at(book, row, known, circuit.last()) else break)
@@ -79,10 +95,18 @@ fn next_circuit(book: Book, peg_rows: PegRows, lines: [Line?]) -> List<Level> {
 
 // A circuit is judged at its last reading, and all its lines share the verdict.
 fn add_circuit(book: Book, peg_rows: PegRows, circuit: [Level], edit lines: List<Line?>) {
+  require not circuit.is_empty()
+  claim is_added(book, peg_rows, old lines, circuit, lines)
+
   last_row = lines.size + circuit.size - 1
   known = known_height(book, peg_rows, lines, last_row)
   verdict = closure_at(book, last_row, known, circuit[circuit.size - 1])
-  for level in circuit {
+  for at, level in circuit {
+    invariant lines.size == (old lines).size + at and (old lines).is_prefix_of(lines)
+    invariant every row in (old lines).size..lines.size {
+      is_line(book, row, circuit[row - (old lines).size], verdict, last_row, lines[row])
+    }
+
     corrected = corrected_height(book.readings[lines.size].sight, level, verdict)
     lines.push(Line { level, closure: verdict, last_row, corrected })
   }
