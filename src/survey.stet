@@ -8,6 +8,10 @@ pub type Survey { pub readonly book: Book, peg_rows: PegRows, pub readonly lines
   // The heights are never stale.
   claim pegs.are_rows_of(@book, @peg_rows)
   claim @lines == sheet.work_out(@book, @peg_rows)
+  claim @lines.size == @book.readings.size
+
+  // No circuit vouches for itself, or rests on one that's open or flagged.
+  claim every row in 0..@lines.size { rests_on_firm_ground(@book, @lines, row) }
 
 pub fn Survey.new(take book: Book) -> Survey {
   peg_rows = pegs.rows_in(book)
@@ -18,6 +22,19 @@ pub fn Survey.new(take book: Book) -> Survey {
 // The height of this row's point, if it counts as known there.
 pub fn Survey.known_height(self, row: Size) -> Int? {
   require row < @book.readings.size
+  claim if not @book.readings.any(
+    other => other.is_peg and other.point == @book.readings[row].point
+  ) {
+    result == @book.known_heights.get(@book.readings[row].point)
+  }
+
+  // A peg has its row's corrected height below the end of that row's circuit, and otherwise none.
+  claim every marked_row, marked in @book.readings {
+    if pegs.are_sound(@book) and marked.is_peg and marked.point == @book.readings[row].point {
+      result
+        == if @lines[marked_row] is some(peg) and peg.last_row < row { peg.corrected } else { none }
+    }
+  }
 
   sheet.known_height(@book, @peg_rows, @lines, row)
 }
@@ -72,4 +89,31 @@ pub fn Survey.failed_check(self, row: Size) -> Int? {
   line = try @lines[row]
   miss = (line.corrected else line.level.ground) - known
   if miss.abs() > @book.tolerance { miss } else { none }
+}
+
+// Whoever asks what a circuit starts or closes on finds a known point, or else a peg in an earlier
+// circuit that was adjusted.
+spec fn rests_on_firm_ground(book: Book, lines: [Line?], row: Int) -> Bool {
+  some(some(line)) = lines.get(row) else return true
+  is_first = not (lines.get(row - 1) is some(some(above)) and above.last_row == line.last_row)
+  if is_first and not is_firm(book, lines, row, line.level.ground) { return false }
+  line.last_row != row or match line.closure {
+    :adjusted(adjustment) => is_firm(book, lines, row, line.level.ground - adjustment.error)
+    :flagged(error) => is_firm(book, lines, row, line.level.ground - error)
+    :open => true
+  }
+}
+
+spec fn is_firm(book: Book, lines: [Line?], row: Int, height: Int) -> Bool {
+  reading = book.readings.get(row) else return false
+  if book.known_heights.get(reading.point) is some(known) { return height == known }
+  any marked_row, marked in book.readings {
+    marked.is_peg
+      and marked.point == reading.point
+      and lines.get(marked_row) is some(some(peg))
+      and peg.closure is :adjusted(_)
+      and marked_row <= peg.last_row < row
+      and peg.corrected is some(corrected)
+      and corrected == height
+  }
 }
