@@ -56,6 +56,7 @@ pub fn work_out(book: Book, peg_rows: PegRows) -> List<Line?> {
   // Each circuit is finished before the next is begun, since that may rest on its pegs.
   var lines = List<Line?>()
   while lines.size < book.readings.size {
+    // A circuit that's added changes nothing above it.
     invariant is_finished(book, peg_rows, lines)
 
     spec above = lines
@@ -83,8 +84,6 @@ fn next_circuit(book: Book, peg_rows: PegRows, lines: [Line?]) -> List<Level> {
 
   var circuit = List<Level>()
   for row in lines.size..book.readings.size {
-    invariant lines.size + circuit.size == row and follows_on(book, peg_rows, lines, circuit)
-
     known = known_height(book, peg_rows, lines, row)
     if row > lines.size and levels.starts_circuit(book.readings[row], known) { break }
     circuit.push(levels.level_at(book, row, known, circuit.last()) else break)

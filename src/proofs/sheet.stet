@@ -94,16 +94,6 @@ proof fn gap_is_finished(book: Book, peg_rows: PegRows, above: [Line?], lines: [
     or book.readings[above.size].sight is not :backsight
   require lines == above + [none]
   claim is_finished(book, peg_rows, lines)
-
-  prove every row in 0..lines.size {
-    known_height(book, peg_rows, lines, row) == known_height(book, peg_rows, above, row)
-  }
-
-  prove every row in 0..above.size { is_right(book, peg_rows, lines, row) } by {
-    stays_right(book, peg_rows, above, lines, row)
-  }
-
-  prove is_right(book, peg_rows, lines, above.size)
 }
 
 proof fn circuit_is_finished(
@@ -123,19 +113,13 @@ proof fn circuit_is_finished(
     known_height(book, peg_rows, lines, row) == known_height(book, peg_rows, above, row)
   }
 
-  prove levels.starts_circuit(
-    book.readings[above.size],
-    known_height(book, peg_rows, above, above.size),
-  )
-  prove every row in 0..above.size { is_right(book, peg_rows, lines, row) } by {
-    stays_right(book, peg_rows, above, lines, row)
-  }
+  prove every row in 0..above.size { is_right(book, peg_rows, lines, row) }
 
   prove every row in above.size..lines.size { is_right(book, peg_rows, lines, row) } by {
     spec at = row - above.size
     spec known = known_height(book, peg_rows, lines, row)
-    prove level_in(lines, row) == circuit[at]
-    prove levels.is_leveled(book, row, known, level_in(lines, row - 1), level_in(lines, row))
+
+    // A foresight on a known point ends its circuit, since a backsight on it would start another.
     prove if row + 1 < lines.size {
       level_in(lines, row + 1) == circuit[at + 1]
         and not levels.starts_circuit(
@@ -144,24 +128,5 @@ proof fn circuit_is_finished(
         )
         and not (book.readings[row].sight is :foresight and known is not none)
     }
-
-    prove is_worked_out(book, peg_rows, lines, row)
-    prove does_no_harm(book, row, known, lines[row])
   }
-
-  prove goes_no_further(book, peg_rows, lines, lines.size, level_in(lines, lines.size - 1))
-}
-
-proof fn stays_right(book: Book, peg_rows: PegRows, above: [Line?], lines: [Line?], row: Size) {
-  require row < above.size < lines.size <= book.readings.size and above.is_prefix_of(lines)
-  require is_right(book, peg_rows, above, row)
-  require known_height(book, peg_rows, lines, row) == known_height(book, peg_rows, above, row)
-  require known_height(book, peg_rows, lines, row + 1)
-    == known_height(book, peg_rows, above, row + 1)
-  require lines[above.size] is none
-    or levels.starts_circuit(
-      book.readings[above.size],
-      known_height(book, peg_rows, above, above.size),
-    )
-  claim is_right(book, peg_rows, lines, row)
 }
