@@ -44,6 +44,40 @@ under its row says so: `Check: 397 mm above the known height.`
 `t` sets the tolerance, `e` edits a row, `d` deletes one, `u` undoes, `c` shows the next channel,
 `?` explains the rest and `q` quits. NOTES.md has the finer rules.
 
+## A second day, from a peg
+A peg is a point that later circuits can start from, close on and check against. Its height is its
+row's corrected height, so it follows any change to the readings or the known point behind it. To mark
+one, select its foresight and press `p`. Another `p` takes the mark off.
+
+| Key | Fields | What it does |
+|-|-|-|
+| `k` | `BM1`, `20` | The first day, in a new book. |
+| `b` | blank, `1.500`, blank | |
+| `f` | `P1`, `1.800`, blank | Out to the peg. |
+| `p` | | Marks it. It has no height until its circuit is corrected. |
+| `b` | blank, `1.400`, blank | |
+| `f` | `BM1`, `1.096`, blank | Back to BM1, which fixes the peg. |
+| `b` | `P1`, `1.200`, blank | The second day starts from the peg. |
+| `i` | `C`, `1.700`, `80`, `East` | |
+| `f` | `P1`, `1.203`, blank | And closes on it. |
+
+    # Point  Back Inter  Fore  Scope mm Height Corrected Channel
+    1 BM1   1.500             21.500 -2 20.000    20.000
+    2 P1                1.800           19.700    19.698
+      └ Peg at 19.698.
+    3 P1    1.400             21.100 -2 19.700    19.698
+    4 BM1               1.096           20.004    20.000
+      └ Closing error +4 mm, spread over 2 positions.
+    5 P1    1.200             20.898 +3 19.698    19.698
+      └ From the peg in row 2.
+    6 C           1.700                 19.198    19.201 East 80 m
+    7 P1                1.203           19.695    19.698
+      └ Closing error -3 mm, spread over 1 position.
+
+A peg only counts below the end of its own circuit, and only while that circuit is adjusted. Otherwise
+it's an ordinary point. Only a foresight can be marked, and a name can't be both a known point and a
+peg, or be marked in two rows.
+
 ## If the book can't be saved
 The screen says NOT SAVED, and the save is tried again. If it still fails when you quit or close the
 terminal, the book is copied to a new file in `levelbook-rescue` in your home folder. For
@@ -55,6 +89,11 @@ Ctrl-C gives up a last save or a copy that's slow. A save that was given up make
 
 ## What's proved
 These hold for every book. They're about the numbers that are worked out, and not how they're drawn.
+A known point includes a peg, where it counts as one.
+- A peg counts as known exactly when its row has a corrected height and its circuit has ended above,
+  and it's known at that height. Every circuit starts, and closes if it does, on a height that was
+  entered with `k` or on the corrected height of a peg in an earlier, adjusted circuit. So none vouches
+  for itself, or rests on one that's open or flagged.
 - Each height follows from a known point and the readings, and a reading that can't be traced back
   to one gets none. Wherever the heights stop, a reason is found.
 - A circuit that closes within the tolerance is adjusted, and ends exactly on the known height. Its
@@ -75,8 +114,11 @@ These hold for every book. They're about the numbers that are worked out, and no
   end, by at least the book's tolerance. The crest is the highest corrected point.
 
 These hold for every command, which is a method of `App`. Which key runs which is only tested.
-- Only entering a dialog, deleting and undoing change the book, and a change touches only what it
-  names. A dialog that's refused changes nothing, and keeps what was typed.
+- Only entering a dialog, marking a peg, deleting and undoing change the book, and a change touches
+  only what it names. A dialog that's refused changes nothing, and keeps what was typed.
+- No book that's opened, and no change to it, leaves a mark on anything but a foresight, on a known
+  point, or on one name twice. Marking or unmarking is refused exactly when it would, and then changes
+  nothing and adds no undo.
 - Each change adds one undo, which puts the book back. Undoing carries out the latest, and drops it.
 - After any change or undo, the book doesn't count as saved until a save of that very book has
   succeeded. Nor does a failed save stop counting as failed until then.
@@ -103,21 +145,28 @@ are only tested. That no older book is written once the screen's counts as saved
 so is that no signal ends the program before the book is saved or printed.
 
 ## What's only tested
+- **Two books compared:** that a mark changes nothing in its own circuit or above it, and that raising
+  all the known points raises every height and changes no closing error, flag or flow. Generated books
+  with pegs are also compared with a plain model.
 - **Typing:** reading numbers and names, dropping invisible characters, the suggestions, which row is
-  selected, and what change a dialog asks for. Generated commands are compared with a plain model of
-  the book, and with the same keys bunched differently in time.
-- **Drawing:** the table and its warnings, the count of flagged circuits, the plot, the gradient,
-  Saving…, NOT SAVED and all the wording. Generated circuits are read back off the screen and added up.
+  selected, and what change a dialog asks for, such as that an edit keeps its row's mark. Generated
+  commands are compared with a plain model of the book, and with the same keys bunched differently in
+  time.
+- **Drawing:** the table, its warnings and its remarks on pegs, the count of flagged circuits, the
+  plot, the gradient, Saving…, NOT SAVED and all the wording. Generated circuits are read back off the
+  screen and added up.
 - **The file:** loading, saving and copying to the home folder, with kills, power cuts, signals, a
   closed terminal, a full, slow, hung or failing disk, changes by hand and several programs running.
-- **Size:** a book of 100,000 readings is run through the built program.
+- **Size:** books of 100,000 readings, one with a chain of 25,000 pegs, are run through the built
+  program.
 
 ## What's checked as it runs
 Overflow, that a row exists before it's changed, and the limits on lengths and names. The proofs say
 nothing of a command that fails such a check. On the screen, that key is dropped with a message.
 
 ## Limits
-A circuit that closes doesn't vouch for its intermediate sights, which are no part of its error.
+A circuit that closes doesn't vouch for its intermediate sights, which are no part of its error. Each
+circuit is judged by itself, so errors that are within the tolerance can add up along a chain of pegs.
 
 A kill or a power cut while the screen says Saving… can lose the changes that are being saved.
 So can one while it says NOT SAVED. Closing the terminal then loses them only if the last try fails
@@ -126,9 +175,9 @@ and no copy can be made. A disk that hangs hasn't failed, so it's waited for, an
 Alt keys don't go by words in a field. A terminal sends Alt and a letter as Esc and that letter, and
 they're read as those two keys, so Alt-F cancels the dialog and starts a foresight.
 
-If `d` or `u` arrives together with Esc, only the Esc counts, so that Alt-D can't delete a row. Press
-the letter again. Keys also arrive together if they've had to wait for a slow disk, which they do for
-one step of a save: the rename that puts the new file in place.
+If `d`, `p` or `u` arrives together with Esc, only the Esc counts, so that Alt-D can't delete a row.
+Press the letter again. Keys also arrive together if they've had to wait for a slow disk, which they
+do for one step of a save: the rename that puts the new file in place.
 
 If Esc, then `[`, `]`, `_`, `O` or `P`, and then another key all arrive together, they can be taken
 for one of the terminal's own codes, such as an arrow's.

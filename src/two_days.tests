@@ -144,3 +144,35 @@ test "a peg's remarks go above the others, which stay" {
   expect rows[17].remarks == [no_height, still_open]
   expect rows[18].remarks == [no_height, needs_backsight] and rows[19].remarks == [needs_backsight]
 }
+
+test "a peg's name is bold just where it counts as known" {
+  var screen = open()
+  bold = screen.frame().runs().filter_map(runs => {
+    if not runs.any(run => run.style.bold and run.text.contains("P2")) { return none }
+    try runs.map(run => copy run.text).join("").trim_prefix("│").words().first()?.to_int()
+  })
+
+  expect bold == [10, 14]
+}
+
+test "README.md's second day comes out as it's shown there" {
+  var screen = screens.open(Book {})
+  fixing = screen.press("kBM1\r20\r" + "b\r1.500\r\r" + "fP1\r1.800\r\r" + "p")
+  expect fixing.contains(no_height) and fixing.contains("Open until")
+  _ = screen.press("b\r1.400\r\r" + "fBM1\r1.096\r\r")
+  _ = screen.press("bP1\r1.200\r\r" + "iC\r1.700\r80\rEast\r" + "fP1\r1.203\r\r")
+  page = screens.text_of(screen.app.survey.book, (80, 40)).lines()[3..14]
+  expect page.map(line => copy line.trim_prefix("│").trim_suffix("│").trim_end()).join("\n") == """
+    1 BM1   1.500             21.500 -2 20.000    20.000
+    2 P1                1.800           19.700    19.698
+      └ Peg at 19.698.
+    3 P1    1.400             21.100 -2 19.700    19.698
+    4 BM1               1.096           20.004    20.000
+      └ Closing error +4 mm, spread over 2 positions.
+    5 P1    1.200             20.898 +3 19.698    19.698
+      └ From the peg in row 2.
+    6 C           1.700                 19.198    19.201 East 80 m
+    7 P1                1.203           19.695    19.698
+      └ Closing error -3 mm, spread over 1 position.
+    """
+}
