@@ -27,6 +27,9 @@ None.
 11. Marking or unmarking a peg changes no height or closing error in its own circuit, or above it.
 12. Raising all the known points by one amount raises every height by that amount, and changes no
     closing error, flag or flow.
+13. Selecting a row changes nothing in the book, or in what the panel says of that row's whole channel.
+14. Measuring a channel's distances from the other end swaps the two sides of a point and turns their
+    arrows round, and changes no fall.
 
 ## Other rules
 - The tolerance is one number of millimeters for the whole book, whatever a circuit's length. A new
@@ -72,6 +75,15 @@ None.
 - If the bed between the ends is above the upper one by the tolerance or more, the direction comes
   with a warning. Only corrected heights count, the upper end's highest reading is the one that's
   used, and with a tolerance of 0 it takes 1 mm.
+- If the selected row is on a channel's bed, has a corrected height and lies between that channel's
+  ends, the panel says how the bed runs up to its distance, and beyond it. Those two sentences go below
+  the others, and above the plot. A row at an end's distance gets neither.
+- Each side is judged as a channel would be, with the selected distance as one of its ends. So every
+  corrected reading at that distance counts for both sides, whichever is selected. A side that would
+  get the warning ends "but a high point is in the way".
+- At 80 by 24, every sentence is shown whole and the plot is still drawn. Below the table, the panel
+  only grows when the two sides wouldn't otherwise fit. On a shorter screen, the table keeps enough
+  room for the selected row.
 - The profile is that of the selected row's channel, or else the nearest one above. It's drawn at
   least five tolerances tall, so that noise doesn't look like a slope.
 - The table cuts names before numbers: a channel's first, and then a point's, from 12 columns down
