@@ -21,7 +21,7 @@ pub fn names(book: Book) -> List<Name> {
 
 pub data Profile { points: List<BedPoint>, flow: Flow, crest: BedPoint? }
 
-// The only way for other modules to get a flow, so that it's always by the book's own tolerance.
+// Other modules only get a flow from this and `sides`, so it's always by the book's own tolerance.
 pub fn profile(survey: Survey, name: Str) -> Profile {
   claim result.points == bed(survey.book, survey.lines, name)
   claim result.flow == flow(result.points, survey.book.tolerance)
@@ -45,8 +45,27 @@ pub fn profile(survey: Survey, name: Str) -> Profile {
     }
   }
 
-  tolerance = survey.book.tolerance
-  points = bed(survey.book, survey.lines, name)
+  profile_of(bed(survey.book, survey.lines, name), survey.book.tolerance)
+}
+
+// The bed on each side of a distance, taken alone. The points at that distance are on both.
+pub data Sides { distance: Millimeters, up_to: Profile, beyond: Profile }
+
+// A row only has sides if it has a corrected height, and lies between the ends of its channel.
+pub fn sides(survey: Survey, row: Size) -> Sides? {
+  station = try survey.book.readings.get(row)?.station
+  if survey.lines[row]?.corrected is none { return none }
+  split(bed(survey.book, survey.lines, station.channel), station.distance, survey.book.tolerance)
+}
+
+fn split(points: [BedPoint], distance: Millimeters, tolerance: Tolerance) -> Sides? {
+  up_to = profile_of(points.filter(point => point.distance <= distance), tolerance)
+  beyond = profile_of(points.filter(point => point.distance >= distance), tolerance)
+  if up_to.flow is :too_few_points or beyond.flow is :too_few_points { return none }
+  Sides { distance, up_to, beyond }
+}
+
+fn profile_of(take points: List<BedPoint>, tolerance: Tolerance) -> Profile {
   found = flow(points, tolerance)
   top = if found is :drains(fall) { crest(points, fall, tolerance) } else { none }
   Profile { points, flow: found, crest: top }

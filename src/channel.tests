@@ -101,3 +101,45 @@ test "each channel has its own points" {
   expect bed(survey, Survey.new(survey).lines, "West").map(point => (point.row, point.height))
     == [(1, 19_500), (3, 19_300)]
 }
+
+fn sides_of(points: [BedPoint], distance: Millimeters) -> Sides {
+  split(points, distance, 10) else panic("the distance is between the ends")
+}
+
+test "each side of a distance has its own flow, in whatever order it was read" {
+  dip = sides_of(corrected([(100, 120), (0, 100), (60, 70), (30, 90)]), 60)
+  expect dip.up_to.flow == :drains(Fall { from: 0, to: 60, drop: 30 })
+  expect dip.beyond.flow == :drains(Fall { from: 100, to: 60, drop: 50 })
+}
+
+test "every reading at the distance counts for both sides" {
+  twice = sides_of(corrected([(0, 100), (60, 70), (60, 90), (100, 61)]), 60)
+  expect twice.up_to.flow == :drains(Fall { from: 0, to: 60, drop: 10 })
+  expect twice.beyond.flow == :too_level(Fall { from: 60, to: 100, drop: 9 })
+}
+
+test "a side's crest is on that side, and above that side's upper end" {
+  // The point at 80 is lower than the whole channel's upper end.
+  steps = sides_of(corrected([(0, 200), (60, 100), (80, 110), (100, 50)]), 60)
+  expect steps.up_to.crest is none and steps.beyond.crest?.distance == 80
+}
+
+test "a row has sides only if it's corrected, and between its own channel's corrected ends" {
+  survey = Survey.new(book_of([
+    back("BM1", 1500),
+    on_bed("East", 0, 2000),
+    on_bed("East", 0, 2001),
+    on_bed("East", 5000, 2100),
+    on_bed("West", 7000, 2100),
+    on_bed("East", 9000, 2200),
+    fore("BM1", 1500),
+    back("BM1", 1500),
+    on_bed("East", 5000, 2100),
+    on_bed("East", 12_000, 2300),
+    on_bed("East", -1000, 2300),
+    back("Lost", 1500),
+    on_bed("East", 5000, 2100),
+  ]))
+  row = each(0..=13)
+  expect (sides(survey, row) is not none) == (row == 3)
+}
