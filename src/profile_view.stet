@@ -27,6 +27,15 @@ pub fn show(survey: Survey, name: Name, selected_row: Size, height: ui.Length) {
       )
     }
 
+    if channel.sides(survey, selected_row) is some(sides) {
+      for (opening, side) in [("Up to", sides.up_to), ("Beyond", sides.beyond)] {
+        ui.text(
+          "{opening} {place(sides.distance)} it {course(side)}.",
+          style: if side.crest is none { styles.plain } else { styles.pending },
+        )
+      }
+    }
+
     ui.canvas((edit frame) => plot.draw(edit frame, points, tolerance, selected_row))
   })
 }
@@ -37,8 +46,18 @@ fn verdict(flow: Flow, tolerance: Tolerance) -> Text {
     :too_level(fall) if fall.drop <= 0 => "No flow direction: neither end is clearly lower."
     :too_level(fall) =>
       "No flow direction: the ends differ by {fall.drop} mm, under the {tolerance} mm tolerance."
-    :drains(fall) => "Drains {if fall.to > fall.from { "→" } else { "←" }} from {place(fall.from)} to {place(fall.to)}, falling {fall.drop} mm ({gradient(fall)})."
+    :drains(fall) => "Drains {arrow(fall)} from {place(fall.from)} to {place(fall.to)}, falling {fall.drop} mm ({gradient(fall)})."
   }
+}
+
+fn course(side: Profile) -> Text {
+  :drains(fall) = side.flow else return "has no direction"
+  warning = if side.crest is none { "" } else { ", but a high point is in the way" }
+  "drains {arrow(fall)}, falling {fall.drop} mm{warning}"
+}
+
+fn arrow(fall: Fall) -> Str {
+  if fall.to > fall.from { "→" } else { "←" }
 }
 
 fn place(distance: Int) -> Text { "{short_meters(distance)} m" }

@@ -1,0 +1,125 @@
+// Selects points on a channel's bed, and reads what the panel says of each side off the screen.
+import ./book { Book, Name, Reading }
+import ./lengths { Millimeters }
+import ./samples { back, fore, on_bed }
+import ./screens { Screen }
+
+const clear = "\x15"
+const whole = "Drains ← from 200 m to 0 m, falling 20 mm (1 in 10,000)."
+const crest = "But at 120 m the bed is above its upper end."
+const left_out = "○ 1 height not corrected, and left out of the flow."
+const up_to_60 = "Up to 60 m it drains →, falling 60 mm."
+const beyond_60 = "Beyond 60 m it drains ←, falling 80 mm."
+const up_to_180 = "Up to 180 m it drains →, falling 180 mm."
+const blocked_up_to_180 = "Up to 180 m it drains →, falling 180 mm, but a high point is in the way."
+const beyond_180 = "Beyond 180 m it drains ←, falling 200 mm."
+
+fn east(point: Name, meters: Int, staff: Millimeters) -> Reading {
+  Reading { ..on_bed("East", 1000 * meters, staff), point }
+}
+
+// A bed that falls steadily for 180 m, and has its last point on silt.
+fn silted() -> Book {
+  Book {
+    known_heights: Map.of_pairs([("BM1", 20_000)]),
+    readings: [
+      back("BM1", 1500),
+      east("A", 0, 2000),
+      east("B", 60, 2060),
+      east("C", 120, 2120),
+      east("D", 180, 2180),
+      east("E", 200, 1980),
+      fore("BM1", 1500),
+    ],
+  }
+}
+
+// Rows 8 to 11, which read East at 180 m again.
+const second_circuit =
+  "bBM1\r1.000\r\r" + "iF\r1.654\r180\rEast\r" + "iG\r1.200\r90\rWest\r" + "fBM1\r0.996\r\r"
+
+fn set_staff(edit screen: Screen, number: Size, staff: Str) {
+  screen.go_to(number)
+  last_fields = if screen.app.survey.book.readings[number - 1].station is none {
+    "\r"
+  } else {
+    "\r\r"
+  }
+
+  _ = screen.press("e\r{clear}{staff}\r{last_fields}")
+}
+
+// The lines of a narrow screen's panel, from its top down to the plot, which has to be there.
+fn said_on(page: Str) -> List<Text> {
+  lines = page.lines()
+  top = lines.find_where(line => line.contains("(c for the next)")) else panic("no panel: {page}")
+  plot = lines.find_where(line => line.contains("┤")) else panic("no plot: {page}")
+  lines[top + 1..plot].map(line => "{line.trim_prefix("│").trim_suffix("│").trim()}")
+}
+
+fn said_at(edit screen: Screen, number: Size) -> List<Text> {
+  screen.go_to(number)
+  said_on(screen.press(""))
+}
+
+test "a point between the ends has a sentence for each side, and no other row does" {
+  var screen = screens.open(silted())
+  expect said_at(edit screen, 5) == [whole, up_to_180, beyond_180]
+  expect said_at(edit screen, 3) == [whole, up_to_60, beyond_60]
+  expect said_at(edit screen, 4).first() == whole
+  for number in [1, 2, 6, 7] { expect said_at(edit screen, number) == [whole] }
+}
+
+test "a level side has no direction, and the sides follow an edit and its undo" {
+  var screen = screens.open(silted())
+  set_staff(edit screen, 3, "2.000")
+  expect said_on(screen.press(""))
+    == [whole, "Up to 60 m it has no direction.", "Beyond 60 m it drains ←, falling 20 mm."]
+  expect said_on(screen.press("u")) == [whole, up_to_60, beyond_60]
+}
+
+test "the book's own tolerance decides a side's direction" {
+  var screen = screens.open(silted())
+  screen.go_to(3)
+  expect said_on(screen.press("t80\r"))[1..] == ["Up to 60 m it has no direction.", beyond_60]
+  expect said_on(screen.press("t81\r"))[2] == "Beyond 60 m it has no direction."
+}
+
+test "a side says if a high point is in its way" {
+  var screen = screens.open(silted())
+  set_staff(edit screen, 4, "1.900")
+  expect said_at(edit screen, 4) == [
+    whole,
+    crest,
+    "Up to 120 m it drains ←, falling 100 mm.",
+    "Beyond 120 m it drains →, falling 80 mm.",
+  ]
+  expect said_at(edit screen, 5) == [whole, crest, blocked_up_to_180, beyond_180]
+  expect said_at(edit screen, 3) == [
+    whole,
+    crest,
+    up_to_60,
+    "Beyond 60 m it drains ←, falling 80 mm, but a high point is in the way.",
+  ]
+}
+
+test "a distance that was read twice has the least falls, whichever reading is selected" {
+  var screen = screens.open(silted())
+  expect screen.press(second_circuit).contains("19.342 East 180 m")
+  expect said_at(edit screen, each(5, 9)) == [
+    whole,
+    "Up to 180 m it drains →, falling 158 mm.",
+    "Beyond 180 m it drains ←, falling 178 mm.",
+  ]
+  expect said_at(edit screen, 10)
+    == ["No flow direction: it takes corrected heights at two distances."]
+  expect screen.press("").contains("Channel West")
+}
+
+test "a reading in a flagged circuit has no sides, and is left out of the others'" {
+  var screen = screens.open(silted())
+  _ = screen.press(second_circuit)
+  set_staff(edit screen, 11, "0.950")
+  expect said_at(edit screen, 9) == [whole, left_out]
+  expect said_at(edit screen, 5) == [whole, left_out, up_to_180, beyond_180]
+}
