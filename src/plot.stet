@@ -13,6 +13,9 @@ const braille_bits = [[0x01, 0x08], [0x02, 0x10], [0x04, 0x20], [0x40, 0x80]]
 // The plot is at least this many tolerances tall, so that noise doesn't look like a steep slope.
 const least_tolerances = 5
 
+// With less room than two rows of heights and the distance axis, nothing is drawn.
+pub const least_rows = 3
+
 data Span { low: Int, high: Int }
 
 // Where a value falls among `steps` places, from 0.
@@ -51,7 +54,7 @@ pub fn draw(edit frame: Frame, points: [BedPoint], tolerance: Tolerance, selecte
     heights,
   }
 
-  if area.columns < 2 or area.rows < 2 { return }
+  if area.columns < 2 or frame.rows < least_rows { return }
 
   draw_axes(edit frame, area)
   in_order = points.sorted_by(point => point.distance)

@@ -1,5 +1,6 @@
 // The panel that shows a channel's profile, and which way it drained.
 import extra/term_ui as ui
+import extra/tui { Run }
 import ./book { Name }
 import ./channel { Fall, Flow, Profile }
 import ./lengths { Tolerance, short_meters }
@@ -7,37 +8,74 @@ import ./plot
 import ./styles
 import ./survey { Survey }
 
-pub fn show(survey: Survey, name: Name, selected_row: Size, height: ui.Length) {
+// Below the table, the panel shares this many columns and rows with it.
+pub type Position = beside_table | below_table(columns: Size, rows: Size)
+
+const usual_percent: u8 = 45
+const borders = 2
+
+// Its borders, its titles, and the selected row with a remark.
+const least_table_rows = borders + 3
+
+pub fn show(survey: Survey, name: Name, selected_row: Size, position: Position) {
   tolerance = survey.book.tolerance
-  Profile { points, flow, crest } = channel.profile(survey, name)
+  whole = channel.profile(survey, name)
+  sides = channel.sides(survey, selected_row)
+  var sentences = about_whole(whole, tolerance)
+  if sides is some(found) {
+    sentences.push(about_side("Up to", found.distance, found.up_to))
+    sentences.push(about_side("Beyond", found.distance, found.beyond))
+  }
+
+  height: ui.Length = match position {
+    :beside_table => :fill
+    :below_table(_, _) if sides is none => :percent(usual_percent)
+    :below_table(columns, rows) => height_to_fit(sentences, columns, rows)
+  }
+
   ui.panel("Channel {name} (c for the next)", width: :fill, height: height, () => {
-    ui.text(
-      verdict(flow, tolerance),
-      style: if flow is :drains(_) { styles.strong } else { styles.plain },
-    )
-    if crest is some(top) {
-      ui.text("But at {place(top.distance)} the bed is above its upper end.", style: styles.pending)
-    }
-
-    uncorrected = points.count(point => not point.is_corrected)
-    if uncorrected > 0 {
-      ui.text(
-        "○ {uncorrected.with_noun("height", "heights")} not corrected, and left out of the flow.",
-        style: styles.pending,
-      )
-    }
-
-    if channel.sides(survey, selected_row) is some(sides) {
-      for (opening, side) in [("Up to", sides.up_to), ("Beyond", sides.beyond)] {
-        ui.text(
-          "{opening} {place(sides.distance)} it {course(side)}.",
-          style: if side.crest is none { styles.plain } else { styles.pending },
-        )
-      }
-    }
-
-    ui.canvas((edit frame) => plot.draw(edit frame, points, tolerance, selected_row))
+    for sentence in sentences { ui.text(sentence.text, style: sentence.style) }
+    ui.canvas((edit frame) => plot.draw(edit frame, whole.points, tolerance, selected_row))
   })
+}
+
+// Takes rows from the table, if the usual share is too few for these sentences and a plot.
+fn height_to_fit(sentences: [Run], columns: Size, rows: Size) -> ui.Length {
+  text_rows = sentences.sum(sentence => tui.wrap([sentence], max(columns - borders, 0)).size)
+  height = min(borders + text_rows + plot.least_rows, rows - least_table_rows)
+  if 100 * height > rows * usual_percent { :fixed(height) } else { :percent(usual_percent) }
+}
+
+fn about_whole(whole: Profile, tolerance: Tolerance) -> List<Run> {
+  var sentences: List<Run> = [
+    Run {
+      text: verdict(whole.flow, tolerance),
+      style: if whole.flow is :drains(_) { styles.strong } else { styles.plain },
+    },
+  ]
+  if whole.crest is some(top) {
+    sentences.push(Run {
+      text: "But at {place(top.distance)} the bed is above its upper end.",
+      style: styles.pending,
+    })
+  }
+
+  uncorrected = whole.points.count(point => not point.is_corrected)
+  if uncorrected > 0 {
+    sentences.push(Run {
+      text: "○ {uncorrected.with_noun("height", "heights")} not corrected, and left out of the flow.",
+      style: styles.pending,
+    })
+  }
+
+  sentences
+}
+
+fn about_side(opening: Str, distance: Int, side: Profile) -> Run {
+  Run {
+    text: "{opening} {place(distance)} it {course(side)}.",
+    style: if side.crest is none { styles.plain } else { styles.pending },
+  }
 }
 
 fn verdict(flow: Flow, tolerance: Tolerance) -> Text {

@@ -49,12 +49,15 @@ fn set_staff(edit screen: Screen, number: Size, staff: Str) {
   _ = screen.press("e\r{clear}{staff}\r{last_fields}")
 }
 
+fn panel_top(page: Str) -> Size {
+  page.lines().find_where(line => line.contains("(c for the next)")) else panic("no panel: {page}")
+}
+
 // The lines of a narrow screen's panel, from its top down to the plot, which has to be there.
 fn said_on(page: Str) -> List<Text> {
   lines = page.lines()
-  top = lines.find_where(line => line.contains("(c for the next)")) else panic("no panel: {page}")
   plot = lines.find_where(line => line.contains("┤")) else panic("no plot: {page}")
-  lines[top + 1..plot].map(line => "{line.trim_prefix("│").trim_suffix("│").trim()}")
+  lines[panel_top(page) + 1..plot].map(line => "{line.trim_prefix("│").trim_suffix("│").trim()}")
 }
 
 fn said_at(edit screen: Screen, number: Size) -> List<Text> {
@@ -122,4 +125,103 @@ test "a reading in a flagged circuit has no sides, and is left out of the others
   set_staff(edit screen, 11, "0.950")
   expect said_at(edit screen, 9) == [whole, left_out]
   expect said_at(edit screen, 5) == [whole, left_out, up_to_180, beyond_180]
+}
+
+// Has all five sentences in row 5, which is selected.
+fn crowded(size: (Int, Int)) -> Screen {
+  var screen = screens.open(silted(), size)
+  _ = screen.press(second_circuit)
+  set_staff(edit screen, 11, "0.950")
+  set_staff(edit screen, 4, "1.900")
+  screen.go_to(5)
+  screen
+}
+
+const row_5 = " 5 D           2.180                 19.320    19.320 East 180 m"
+
+test "at 80 by 24 there's room for all five sentences, the plot and the selected row" {
+  var screen = crowded((80, 24))
+  warning_rows = each(0..=4)
+  if warning_rows > 0 {
+    screen.app.mark_save_failed("long ".repeat(15 * warning_rows - 5))
+  }
+
+  page = screen.press("")
+  expect said_on(page) == [whole, crest, left_out, blocked_up_to_180, beyond_180]
+  expect page.contains("└ 0 m ─") and page.contains(row_5)
+  expect page.contains("NOT SAVED") == (warning_rows > 0)
+}
+
+test "sentences that take two lines are shown whole too" {
+  var screen = screens.open(Book {
+    ..silted(),
+    readings: [
+      back("BM1", 1500),
+      on_bed("East", -999_999_999, 2000),
+      on_bed("East", -888_888_888, 1000),
+      on_bed("East", -777_777_777, 3000),
+      on_bed("East", -666_666_666, 1500),
+      on_bed("East", 999_999_999, 3999),
+      fore("BM1", 1500),
+      back("BM1", 1500),
+      on_bed("East", 0, 2000),
+    ],
+  })
+
+  said = said_at(edit screen, 4)
+  expect said.size == 7
+    and said.join(" ")
+      == [
+        "Drains → from -999999.999 m to 999999.999 m, falling 1999 mm (1 in 1,000,500).",
+        "But at -888888.888 m the bed is above its upper end.",
+        left_out,
+        "Up to -777777.777 m it drains →, falling 1000 mm, but a high point is in the way.",
+        "Beyond -777777.777 m it drains →, falling 999 mm, but a high point is in the way.",
+      ].join(" ")
+}
+
+test "the table only gives up room that the sides need" {
+  var screen = screens.open(silted(), (80, each(24, 25, 40)))
+  usual = panel_top(screen.press(""))
+  screen.go_to(5)
+  expect panel_top(screen.press("")) == usual
+}
+
+test "a shorter screen still shows the selected row, and a wide one shows everything" {
+  var short = crowded((80, each(12..24)))
+  expect short.press("").contains(row_5)
+
+  var wide = crowded((116, 24))
+  page = wide.press("")
+  beside = page.lines()[2..21].map(line => "{line.split_text("│").list().reversed()[1].trim()}")
+  expect beside.join(" ")
+    .starts_with([whole, crest, left_out, blocked_up_to_180, beyond_180].join(" "))
+  expect page.contains("┤") and page.contains(row_5)
+}
+
+table Move  | keys: Str {
+  up        | "\x1b[A"
+  down      | "\x1b[B"
+  page_up   | "\x1b[5~"
+  page_down | "\x1b[6~"
+  home      | "\x1b[H"
+  end       | "\x1b[F"
+  next      | "c"
+}
+
+// A page is as long as the table, which is shorter at some rows than at others.
+test "moving about keeps the row in view and the book as it was, however the keys are bunched" (
+  moves: List<Move>,
+) {
+  var book = copy crowded((80, 24)).app.survey.book
+  book.readings += book.readings + book.readings
+  var bunched = screens.open(book), one_by_one = screens.open(book)
+  for move in moves {
+    page = one_by_one.press(move.keys)
+    expect page.contains("│{"{one_by_one.app.selected + 1}".pad_start(2)} ")
+  }
+
+  _ = bunched.press(moves.map(move => move.keys).join(""))
+  expect bunched.app.selected == one_by_one.app.selected
+  expect one_by_one.app.survey.book == book and one_by_one.app.save_state is :saved
 }

@@ -25,7 +25,7 @@ pub fn show(edit app: App) {
   })
 
   heading(app.survey)
-  ui.with_size((columns, _) => table_and_profile(edit app, columns))
+  ui.with_size((columns, rows) => table_and_profile(edit app, columns, rows))
 
   if app.save_state is :failed(reason) { ui.text("NOT SAVED: {reason}", style: styles.alarm) }
   ui.row(gap: 1, () => {
@@ -61,15 +61,15 @@ fn intercept_alt(edit app: App, event: Event) -> Bool {
   }
 }
 
-fn table_and_profile(edit app: App, columns: Size) {
+fn table_and_profile(edit app: App, columns: Size, rows: Size) {
   if columns >= wide_screen {
     ui.row(height: :fill, () => {
       readings(edit app, width: :fixed(table_width))
-      profile(app, height: :fill)
+      profile(app, :beside_table)
     })
   } else {
     readings(edit app, width: :fill)
-    profile(app, height: :percent(45))
+    profile(app, :below_table(columns, rows))
   }
 }
 
@@ -80,9 +80,9 @@ fn readings(edit app: App, width: ui.Length) {
   })
 }
 
-fn profile(app: App, height: ui.Length) {
+fn profile(app: App, position: profile_view.Position) {
   if app.shown_channel() is some(name) {
-    return profile_view.show(app.survey, name, app.selected, height)
+    return profile_view.show(app.survey, name, app.selected, position)
   }
 
   ui.panel(
