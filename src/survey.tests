@@ -169,4 +169,8 @@ test "raising the known points raises every height, and changes no error, flag o
   (before, after) = (Survey.new(low), Survey.new(high))
   expect after.lines.map(line => line?.closure) == before.lines.map(line => line?.closure)
   expect channel.profile(after, "East").flow == channel.profile(before, "East").flow
+  for row in 0..low.readings.size {
+    expect channel.sides(after, row).map(sides => (sides.up_to.flow, sides.beyond.flow))
+      == channel.sides(before, row).map(sides => (sides.up_to.flow, sides.beyond.flow))
+  }
 }

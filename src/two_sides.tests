@@ -1,4 +1,5 @@
 // Selects points on a channel's bed, and reads what the panel says of each side off the screen.
+import random
 import ./book { Book, Name, Reading }
 import ./lengths { Millimeters }
 import ./samples { back, fore, on_bed }
@@ -224,4 +225,120 @@ test "moving about keeps the row in view and the book as it was, however the key
   _ = bunched.press(moves.map(move => move.keys).join(""))
   expect bunched.app.selected == one_by_one.app.selected
   expect one_by_one.app.survey.book == book and one_by_one.app.save_state is :saved
+}
+
+// Readings at a few distances and depths, so that there are many repeats and ties. Those in the
+// first circuit are corrected, and those in the second aren't.
+fn rough_bed(seed: u64) -> Book {
+  var rng = random.new(seed), readings = List<Reading>()
+  for (count, closing_staff) in [(3 + rng.below(8), 1500), (rng.below(3), 1400)] {
+    readings.push(back("BM1", 1500))
+    for _ in 0..count {
+      channel: Name = if rng.below(6) == 0 { "West" } else { "East" }
+      readings.push(on_bed(channel, 1000 * (rng.below(7) - 2), 2000 + 5 * rng.below(9)))
+    }
+
+    readings.push(fore("BM1", closing_staff))
+  }
+
+  Book { ..silted(), tolerance: 5 * rng.below(3), readings }
+}
+
+// Each pair is a distance and a height.
+fn course_by_hand(bed: [(Int, Int)], left: Int, right: Int, tolerance: Int) -> Text {
+  for (arrow, upper, lower) in [("→", left, right), ("←", right, left)] {
+    var falls = List<Int>(), is_blocked = false
+    tops = bed.filter(point => point.0 == upper)
+    for (distance, height) in bed {
+      if distance == lower { falls += tops.map(top => top.1 - height) }
+      if left <= distance <= right and tops.all(top => height - top.1 >= max(tolerance, 1)) {
+        is_blocked = true
+      }
+    }
+
+    fall = falls.min() else panic("both ends were read")
+    if fall < max(tolerance, 1) { continue }
+    ending = if is_blocked { ", but a high point is in the way." } else { "." }
+    return "drains {arrow}, falling {fall} mm{ending}"
+  }
+
+  "has no direction."
+}
+
+// What the ticket says that a row of a `rough_bed` adds.
+fn sides_by_hand(book: Book, row: Size) -> List<Text> {
+  closing_row =
+    book.readings.find_where(reading => reading.sight is :foresight) else panic("it closes")
+  here = book.readings[row].station else return []
+  if row > closing_row { return [] }
+  var bed = List<(Int, Int)>()
+  for reading in book.readings[..closing_row] {
+    if reading.station is some(station) and station.channel == here.channel {
+      bed.push((station.distance / 1000, 21_500 - reading.staff))
+    }
+  }
+
+  distances = bed.map(point => point.0).sorted()
+  (least, at, greatest) = (distances[0], here.distance / 1000, distances[distances.size - 1])
+  if not (least < at < greatest) { return [] }
+  [
+    "Up to {at} m it {course_by_hand(bed, least, at, book.tolerance)}",
+    "Beyond {at} m it {course_by_hand(bed, at, greatest, book.tolerance)}",
+  ]
+}
+
+fn is_about_side(sentence: Str) -> Bool {
+  sentence.starts_with("Up to ") or sentence.starts_with("Beyond ")
+}
+
+test "each row adds what it would by hand, and changes nothing that's said of its whole channel" (
+  seed: u64,
+) {
+  book = rough_bed(seed)
+  var screen = screens.open(book), first_said = Map<Name, List<Text>>()
+  for row, reading in book.readings {
+    said = said_at(edit screen, row + 1)
+    of_whole = said.filter(sentence => not is_about_side(sentence))
+    expect said == of_whole + sides_by_hand(book, row)
+    if reading.station is some(station) {
+      expect first_said.get_or_insert(station.channel, of_whole) == of_whole
+    }
+  }
+}
+
+test "many of these beds have each kind of side" {
+  ending = each("no direction.", "mm.", "in the way.")
+  books = List.filled_by(100, seed => rough_bed(u64(seed)))
+  expect books.count(
+    book => List
+      .filled_by(book.readings.size, row => sides_by_hand(book, row))
+      .any(sides => sides.any(side => side.ends_with(ending)))
+  ) >= 10
+}
+
+// What follows "Up to 60 m" and "Beyond 60 m".
+fn courses_at(edit screen: Screen, number: Size) -> List<Text> {
+  said_at(edit screen, number)
+    .filter_map(sentence => sentence.cut_text(" m it ").1.map(rest => "{rest}"))
+}
+
+test "measuring from the other end swaps the sides, turns their arrows and changes no fall" (
+  seed: u64,
+) {
+  book = rough_bed(seed)
+  var mirrored = copy book
+  for edit reading in mirrored.readings {
+    if edit reading.station is some(station) { station.distance = 4000 - station.distance }
+  }
+
+  var screen = screens.open(book), mirror = screens.open(mirrored)
+  for number in 1..=book.readings.size {
+    turned = courses_at(edit screen, number).map(course => if course.contains("→") {
+      course.replace("→", "←")
+    } else {
+      course.replace("←", "→")
+    })
+
+    expect courses_at(edit mirror, number) == turned.reversed()
+  }
 }

@@ -125,6 +125,48 @@ fn raise_chain() {
   quit(child, terminal)
 }
 
+// 99,998 readings a meter apart, on a bed that's level except at its two ends.
+fn long_bed() -> Text {
+  var readings: List<Text> = [`{"sight":"backsight","staff_mm":1500,"point":"BM1"}`]
+  for meter in 0..=99_997 {
+    staff = match meter {
+      0 => 1400
+      99_997 => 1700
+      else => 1500
+    }
+
+    station = `{"channel":"East","distance_mm":` + "{1000 * meter}" + `}`
+    readings.push(
+      `{"sight":"intermediate","point":"Bed","staff_mm":`
+        + "{staff}"
+        + `,"station":`
+        + station
+        + `}`
+    )
+  }
+
+  readings.push(`{"sight":"foresight","staff_mm":1500,"point":"BM1"}`)
+  `{"known_heights_mm":{"BM1":20000},"readings":[` + readings.join(",") + `]}`
+}
+
+// Both sides of a point have to be there within a second of selecting it.
+fn select_on_long_bed() {
+  io.save("bed.json", long_bed())
+  child = start("bed.json")
+  terminal = Exec.stream(child, :input) else panic("it has no terminal")
+  var screen = tui.Pane.new(80, 24, 0)
+  wait_for(terminal, edit screen, "from 0 m to 99997 m, falling 300 mm")
+
+  pressed = Clock.monotonic()
+  play(terminal, edit screen, [
+    ("\x1b[A\x1b[A", "Up to 99996 m it drains →, falling 100 mm."),
+    ("", "Beyond 99996 m it drains →, falling 200 mm."),
+  ])
+  taken = Clock.monotonic() - pressed
+  if taken > 1s { panic("the two sides took {taken} to appear") }
+  quit(child, terminal)
+}
+
 fn main() {
   // This is the example in README.md.
   session("new.json", [
@@ -156,6 +198,7 @@ fn main() {
   ])
 
   raise_chain()
+  select_on_long_bed()
 
   io.save("large.json", large_book())
   session("large.json", [
