@@ -1,4 +1,6 @@
 // Gathers the points on a channel's bed, and decides which way it drained.
+part proofs/channel
+
 import ./book { Book, Name }
 import ./lengths { Millimeters, Tolerance }
 import ./sheet { Line }
@@ -45,7 +47,26 @@ pub fn profile(survey: Survey, name: Str) -> Profile {
     }
   }
 
-  profile_of(bed(survey.book, survey.lines, name), survey.book.tolerance)
+  whole = profile_of(bed(survey.book, survey.lines, name), survey.book.tolerance)
+  prove every point in whole.points {
+    if point.is_corrected {
+      adjusted_height(survey, name, point.row, point.distance) == point.height
+    }
+  }
+
+  prove if whole.flow is :drains(fall) {
+    any high in whole.points {
+      any low in whole.points {
+        high.is_corrected
+          and low.is_corrected
+          and high.distance == fall.from
+          and low.distance == fall.to
+          and high.height - low.height == fall.drop
+      }
+    }
+  }
+
+  whole
 }
 
 // The bed on each side of a distance, taken alone. The points at that distance are on both.
@@ -53,12 +74,78 @@ pub data Sides { distance: Millimeters, up_to: Profile, beyond: Profile }
 
 // A row only has sides if it has a corrected height, and lies between the ends of its channel.
 pub fn sides(survey: Survey, row: Size) -> Sides? {
+  claim if survey.book.readings.get(row)?.station is some(station)
+      and survey.lines[row]?.corrected is not none {
+    result == split(
+      bed(survey.book, survey.lines, station.channel),
+      station.distance,
+      survey.book.tolerance,
+    )
+  } else {
+    result is none
+  }
+
+  // Whoever checks a side's direction against the table finds that any two rows of this channel at
+  // its ends, in adjusted circuits, fall that way by at least what's said and the book's tolerance.
+  claim if result is some(found) and survey.book.readings[row].station is some(station) {
+    is_borne_out(survey, station.channel, found.up_to.flow)
+      and is_borne_out(survey, station.channel, found.beyond.flow)
+  }
+
   station = try survey.book.readings.get(row)?.station
   if survey.lines[row]?.corrected is none { return none }
-  split(bed(survey.book, survey.lines, station.channel), station.distance, survey.book.tolerance)
+  points = bed(survey.book, survey.lines, station.channel)
+  halves = try split(points, station.distance, survey.book.tolerance)
+  proof table_bears_out(survey, station.channel, points, halves.up_to.flow)
+  proof table_bears_out(survey, station.channel, points, halves.beyond.flow)
+  halves
+}
+
+spec fn runs_downhill(points: [BedPoint], found: Flow, tolerance: Int) -> Bool {
+  :drains(fall) = found else return true
+  fall.drop >= max(tolerance, 1) and falls_by(points, fall.from, fall.to, fall.drop)
+}
+
+spec fn is_borne_out(survey: Survey, name: Str, found: Flow) -> Bool {
+  :drains(fall) = found else return true
+  fall.drop >= max(survey.book.tolerance, 1) and every upper in 0..survey.lines.size {
+    every lower in 0..survey.lines.size {
+      if adjusted_height(survey, name, upper, fall.from) is some(high)
+          and adjusted_height(survey, name, lower, fall.to) is some(low) {
+        high - low >= fall.drop
+      }
+    }
+  }
 }
 
 fn split(points: [BedPoint], distance: Millimeters, tolerance: Tolerance) -> Sides? {
+  proved require any point in points { point.is_corrected and point.distance == distance }
+  claim (result is not none)
+    == ((any point in points { point.is_corrected and point.distance < distance })
+      and any point in points { point.is_corrected and point.distance > distance })
+
+  // Each side is judged as a channel would be that had only its points.
+  claim if result is some(found) {
+    found.distance == distance
+      and found.up_to == profile_of(points.filter(point => point.distance <= distance), tolerance)
+      and found.beyond == profile_of(points.filter(point => point.distance >= distance), tolerance)
+  }
+
+  // One runs to the channel's least distance, and the other to its greatest.
+  claim if result is some(found) {
+    found.up_to.flow is :drains(before) | :too_level(before)
+      and found.beyond.flow is :drains(after) | :too_level(after)
+      and max(before.from, before.to) == distance
+      and min(after.from, after.to) == distance
+      and are_ends(points, min(before.from, before.to), max(after.from, after.to))
+  }
+
+  // No reading at a side's ends is left out of it.
+  claim if result is some(found) {
+    runs_downhill(points, found.up_to.flow, tolerance)
+      and runs_downhill(points, found.beyond.flow, tolerance)
+  }
+
   up_to = profile_of(points.filter(point => point.distance <= distance), tolerance)
   beyond = profile_of(points.filter(point => point.distance >= distance), tolerance)
   if up_to.flow is :too_few_points or beyond.flow is :too_few_points { return none }
@@ -66,6 +153,13 @@ fn split(points: [BedPoint], distance: Millimeters, tolerance: Tolerance) -> Sid
 }
 
 fn profile_of(take points: List<BedPoint>, tolerance: Tolerance) -> Profile {
+  claim result.points == old points and result.flow == flow(result.points, tolerance)
+  claim if result.flow is :drains(fall) {
+    is_crest_of(result.points, fall, tolerance, result.crest)
+  } else {
+    result.crest is none
+  }
+
   found = flow(points, tolerance)
   top = if found is :drains(fall) { crest(points, fall, tolerance) } else { none }
   Profile { points, flow: found, crest: top }
