@@ -96,7 +96,11 @@ pub fn sides(survey: Survey, row: Size) -> Sides? {
   if survey.lines[row]?.corrected is none { return none }
   points = bed(survey.book, survey.lines, station.channel)
   halves = try split(points, station.distance, survey.book.tolerance)
+
+  // The bed has a point for each of the channel's rows, so what's true of it is true of the table.
   proof table_bears_out(survey, station.channel, points, halves.up_to.flow)
+
+  // The same goes for the other side.
   proof table_bears_out(survey, station.channel, points, halves.beyond.flow)
   halves
 }

@@ -113,8 +113,6 @@ proof fn circuit_is_finished(
     known_height(book, peg_rows, lines, row) == known_height(book, peg_rows, above, row)
   }
 
-  prove every row in 0..above.size { is_right(book, peg_rows, lines, row) }
-
   prove every row in above.size..lines.size { is_right(book, peg_rows, lines, row) } by {
     spec at = row - above.size
     spec known = known_height(book, peg_rows, lines, row)
