@@ -82,8 +82,8 @@ None.
   corrected reading at that distance counts for both sides, whichever is selected. A side that would
   get the warning ends "but a high point is in the way".
 - At 80 by 24, every sentence is shown whole and the plot is still drawn. Below the table, the panel
-  only grows when the two sides wouldn't otherwise fit. On a shorter screen, the table keeps enough
-  room for the selected row.
+  only grows when the two sides wouldn't otherwise fit. On a shorter screen, it stops growing when the
+  table is down to two lines, so the plot goes first, and then the last sentences.
 - The profile is that of the selected row's channel, or else the nearest one above. It's drawn at
   least five tolerances tall, so that noise doesn't look like a slope.
 - The table cuts names before numbers: a channel's first, and then a point's, from 12 columns down

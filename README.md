@@ -44,6 +44,18 @@ under its row says so: `Check: 397 mm above the known height.`
 `t` sets the tolerance, `e` edits a row, `d` deletes one, `u` undoes, `c` shows the next channel,
 `?` explains the rest and `q` quits. NOTES.md has the finer rules.
 
+## Each side of a point
+A channel's two ends speak for all of it. To read off its parts, select a row between them that has a
+corrected height. Here the bed falls steadily for 180 m, and its last point, at 200 m, is on silt:
+
+    Drains ← from 200 m to 0 m, falling 20 mm (1 in 10,000).
+    Up to 180 m it drains →, falling 180 mm.
+    Beyond 180 m it drains ←, falling 200 mm.
+
+Each side is judged as a whole channel is, and its arrow points to its lower end on the plot. One that
+falls by less than the tolerance says `Up to 60 m it has no direction.` If the bed rises above a side's
+upper end by the tolerance or more, its sentence ends `, but a high point is in the way.`
+
 ## A second day, from a peg
 A peg is a point that later circuits can start from, close on and check against. Its height is its
 row's corrected height, so it follows any change to the readings or the known point behind it. To mark
@@ -112,6 +124,13 @@ A known point includes a peg, where it counts as one.
   corrected height.
 - A direction comes with a crest exactly when a corrected height is above all those at the upper
   end, by at least the book's tolerance. The crest is the highest corrected point.
+- A row has two sides exactly when it has a corrected height on a channel's bed, and that channel has
+  corrected heights at a lesser distance and a greater one. The sides run from the row's distance to the
+  channel's two ends, and the last three rules hold for each, taken alone.
+- If a side has a direction, then any two of the channel's corrected rows at its ends fall that way, by
+  at least its fall and the book's tolerance.
+- If the distances of a bed's points are measured from the other end, the two sides swap and their
+  directions turn round. Each keeps its fall, and has a crest only if it had one.
 
 These hold for every command, which is a method of `App`. Which key runs which is only tested.
 - Only entering a dialog, marking a peg, deleting and undoing change the book, and a change touches
@@ -148,6 +167,9 @@ so is that no signal ends the program before the book is saved or printed.
 - **Two books compared:** that a mark changes nothing in its own circuit or above it, and that raising
   all the known points raises every height and changes no closing error, flag or flow. Generated books
   with pegs are also compared with a plain model.
+- **The sides' sentences:** their words and arrows, that they fit at 80 by 24, and that selecting a row
+  changes nothing that's said of its whole channel. Generated beds are read back off the screen, and
+  compared with a plain model and with the same book measured from the other end.
 - **Typing:** reading numbers and names, dropping invisible characters, the suggestions, which row is
   selected, and what change a dialog asks for, such as that an edit keeps its row's mark. Generated
   commands are compared with a plain model of the book, and with the same keys bunched differently in
@@ -157,8 +179,8 @@ so is that no signal ends the program before the book is saved or printed.
   screen and added up.
 - **The file:** loading, saving and copying to the home folder, with kills, power cuts, signals, a
   closed terminal, a full, slow, hung or failing disk, changes by hand and several programs running.
-- **Size:** books of 100,000 readings, one with a chain of 25,000 pegs, are run through the built
-  program.
+- **Size:** books of 100,000 readings, one with a chain of 25,000 pegs and one with 99,998 points on
+  a bed, are run through the built program.
 
 ## What's checked as it runs
 Overflow, that a row exists before it's changed, and the limits on lengths and names. The proofs say
