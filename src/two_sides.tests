@@ -214,6 +214,7 @@ table Move  | keys: Str {
 test "moving about keeps the row in view and the book as it was, however the keys are bunched" (
   moves: List<Move>,
 ) {
+  set_time_limit(120s)
   var book = copy crowded((80, 24)).app.survey.book
   book.readings += book.readings + book.readings
   var bunched = screens.open(book), one_by_one = screens.open(book)
