@@ -100,12 +100,14 @@ code is 1.
 Ctrl-C gives up a last save or a copy that's slow. A save that was given up makes no copy.
 
 ## What's proved
+### Heights and flow
 These hold for every book. They're about the numbers that are worked out, and not how they're drawn.
 A known point includes a peg, where it counts as one.
 - A peg counts as known exactly when its row has a corrected height and its circuit has ended above,
-  and it's known at that height. Every circuit starts, and closes if it does, on a height that was
-  entered with `k` or on the corrected height of a peg in an earlier, adjusted circuit. So none vouches
-  for itself, or rests on one that's open or flagged.
+  and it's known at that height.
+- A circuit can only start or close on a height that was entered with `k`, or on the corrected height
+  of a peg in an earlier, adjusted circuit. So none vouches for itself, or rests on one that's open or
+  flagged.
 - Each height follows from a known point and the readings, and a reading that can't be traced back
   to one gets none. Wherever the heights stop, a reason is found.
 - A circuit that closes within the tolerance is adjusted, and ends exactly on the known height. Its
@@ -113,55 +115,56 @@ A known point includes a peg, where it counts as one.
   cancel the closing error. No height moves by more than the tolerance.
 - A circuit outside the tolerance is flagged. Neither it nor an open one has any corrected height.
 - An intermediate sight on a known point fails its check exactly when its corrected height, or else
-  its measured one, is further from the known height than the tolerance, and the miss is that
+  its measured one, is further from the known height than the tolerance. The warning's number is that
   difference. One that was measured exactly never fails, and one that was over twice the tolerance
   out always does.
 - The heights are always those of the book as it is now.
-- A flow direction is given exactly when all the corrected heights at one end of a channel are above
-  all those at the other, by at least the book's tolerance. It's from the higher end to the lower.
-- The fall is exactly that of the pair of end readings that falls least, and so is a difference
-  that's too small for a direction. There are too few points exactly when no two distances have a
-  corrected height.
-- A direction comes with a crest exactly when a corrected height is above all those at the upper
-  end, by at least the book's tolerance. The crest is the highest corrected point.
-- A row has two sides exactly when it has a corrected height on a channel's bed, and that channel has
-  corrected heights at a lesser distance and a greater one. The sides run from the row's distance to the
-  channel's two ends, and the last three rules hold for each, taken alone.
-- If a side has a direction, then any two of the channel's corrected rows at its ends fall that way, by
-  at least its fall and the book's tolerance.
-- If the distances of a bed's points are measured from the other end, the two sides swap and their
-  directions turn round. Each keeps its fall, and has a crest only if it had one.
 
-These hold for every command, which is a method of `App`. Which key runs which is only tested.
-- Only entering a dialog, marking a peg, deleting and undoing change the book, and a change touches
-  only what it names. A dialog that's refused changes nothing, and keeps what was typed.
+Only corrected heights count for the flow. So a channel's ends here are its least and greatest
+distances that have one, and they may be short of the last points that were read.
+- A channel has a direction exactly when all the heights at one end are above all those at the other,
+  by at least the tolerance. It's from the higher end to the lower.
+- The fall is that of the pair of end readings that falls least, even if it's too small for a
+  direction. There's no fall to give exactly when fewer than two distances have a corrected height.
+- A direction comes with a warning of a high point exactly when a height is above all those at the
+  upper end, by at least the tolerance. The warning is about the highest point.
+- A row has two sides exactly when it has a corrected height on a channel's bed, and lies between that
+  channel's ends. The sides run from the row's distance to each end, and the three rules above hold for
+  each side, taken alone.
+- If a side has a direction, any reading at its upper end is above any at its lower end, by at least
+  its fall and at least the tolerance.
+- If a bed's distances are measured from the other end, the two sides swap. One that has a direction
+  turns round, and keeps its fall and any warning. One that has none still has none.
+
+### Changing the book
+These hold for every command. Which key runs which command is only tested.
+- The book only changes when you finish a dialog, mark or unmark a peg, delete or undo, and a change
+  touches only what it names. A dialog that's refused changes nothing, and keeps what was typed.
 - No book that's opened, and no change to it, leaves a mark on anything but a foresight, on a known
   point, or on one name twice. Marking or unmarking is refused exactly when it would, and then changes
   nothing and adds no undo.
 - Each change adds one undo, which puts the book back. Undoing carries out the latest, and drops it.
+
+### Saving
+These are about when a save is tried, and when it's believed. What a save does to the file is only
+tested: that it writes the whole book, and never over another program's changes. Nor does a book that
+counts as saved have to be in the file still, since the file is only looked at during a save.
 - After any change or undo, the book doesn't count as saved until a save of that very book has
-  succeeded. Nor does a failed save stop counting as failed until then.
+  succeeded. Once it's NOT SAVED, it stays so until then. That a failed save leads to NOT SAVED in the
+  first place is only tested.
 - Once the screen has closed, the book either counts as saved, or is printed with exit code 1.
+- If the book is unsaved when the screen closes, a save of that very book is tried, unless one under
+  way saves it or Ctrl-C gives up. Only the separate steps of this are proved: the screen hands its last
+  book over, that book is kept until it's in the file, and the saving doesn't end without trying it,
+  except at Ctrl-C. That the steps work together is only tested.
+- A copy is tried exactly when the book ends up unsaved and Ctrl-C didn't give the save up. That's
+  before the book is printed, and the copy never replaces a file.
 
-If the book is unsaved when the screen closes, a save of that very book is tried, unless one under
-way saves it or Ctrl-C gives up. The screen and the saving are two tasks with a tray between them, so
-this is proved a step at a time:
-- However the screen ends, it puts its unsaved book in the tray, and only then closes the tray.
-- The tray keeps that book, and hands it over unless it's already in the file.
-- The saving task only ends once it has found the tray closed, gone back to it, and tried to save the
-  book that it got, unless it's called off. The wait for it only calls it off at Ctrl-C.
-
-The prover can't follow a book from one task to another, so no one claim joins those steps. That they
-work together, and that the saving task wakes when it should, is only tested.
-
-A copy is tried exactly when the book ends up unsaved and Ctrl-C didn't give the save up, and before
-the book is printed. One that succeeds was written by a call that never replaces a file. Its name,
-the JSON that stands for the book, the message, and that it succeeds when the home folder can be
-written are only tested.
-
-The proofs of saving stop at the call that writes the file. What it writes, and how soon it's called,
-are only tested. That no older book is written once the screen's counts as saved is only tested, and
-so is that no signal ends the program before the book is saved or printed.
+The rest of saving is only tested too:
+- how soon a save starts, and that no older book is written over one that counts as saved
+- that no signal ends the program before the book is saved or printed
+- that what's printed or copied reads back as the book that was on the screen
+- the copy's name, its message, and that it succeeds when the home folder can be written
 
 ## What's only tested
 - **Two books compared:** that a mark changes nothing in its own circuit or above it, and that raising
