@@ -56,3 +56,60 @@ These keep to the rules as they're written, but could hurt. I saw each one.
    the foresight that's typed next is entered as an intermediate sight.
 7. **A kill while the screen says NOT SAVED loses the changes.** The copy in the home folder is only made
    at the end, even if the save has been failing all day.
+
+## 2027-01-07, at 7e9e54a
+Three small bugs, all in the help and the dialogs. None makes a height or a flow wrong, or loses a
+reading that was entered. The code hasn't changed since the review above, so its findings stand.
+
+### What I tried
+I looked where that review didn't, on the built program in a real terminal.
+- **The mouse, and editing:** clicks, the wheel, resizing with a dialog open, changing a row's kind of
+  sight, and emptying the book and undoing that. 200 random runs of clicks, paging, pastes and editing
+  keys each made the same book bunched as apart. Alt-D deleted nothing in 2,000 tries on a busy screen.
+- **Names:** scrolling through Khmer, Thai, Chinese and emoji left every number right. A name with a tab,
+  a line break or a NUL survives an edit of its row.
+- **Paths and files:** names of 255 bytes, with a leading dash or not in UTF-8, a pipe, hard and dangling
+  links, and a folder or link swapped while in use. Also an empty file, a byte-order mark, UTF-16, and
+  limits on file size and open files. After each of eight kills during or just after a save of 100,000
+  readings, the file had a whole book.
+- **The copy:** HOME relative, empty or a link, and `levelbook-rescue` as a link.
+- **Not tried:** a file or folder that the user may not write, since I could only run as root.
+
+### Bugs
+1. **The help hides NOT SAVED if the book's path is long.**
+   - Input: at 80 by 24, open `media/surveyor/SDCARD/west-baray/2027/site.json`, whose folder is missing,
+     as when a card is out. Press `t`, `5`, Enter and `?`.
+   - Right: NOT SAVED can still be read, as it can with a path of 43 characters. NOTES.md says "While a
+     save is failing, the screen says NOT SAVED".
+   - Seen: the warning takes two lines, and the help covers the first. All that's left is `NO` and
+     `folder`, for as long as the help is open.
+2. **Enter does nothing on a dialog's row of sights.**
+   - Input: select a foresight, and press `e`, Shift-Tab, ← and Enter. Or press `i`, click `foresight`,
+     and type `BM1`, Enter, `1.500`, Enter and Enter.
+   - Right: Enter goes on to Point, or finishes. The dialog says "Enter next or done", and this row is
+     the only way to correct a reading's kind of sight.
+   - Seen: nothing happens, however often it's pressed. In the second case the fields stay blank, and no
+     row is added. Tab does go on.
+3. **The help gives `B`, `I` and `F` the meaning of `p`.**
+   - Input: `?`.
+   - Right: it says that they add a reading above the selected row, which is what they do.
+   - Seen: "B I F  The same, but above the selected row and not at the end." comes straight after
+     "p  Mark or unmark a foresight as a peg…", so "the same" is marking a peg. Neither README.md nor the
+     line of keys names them, so this is the only place to learn how to put in a missed reading.
+
+### For the owner to decide
+These keep to the rules as they're written, but could hurt. I saw each one. The tolerance is 10 mm.
+1. **A slip in a known height can turn a channel round, with every circuit closing.** BM1 is 20.000, and
+   BM2 is entered as 20.300 for 20.030. East at 0 m is read from BM1 and back, and at 100 m from BM2 and
+   back. Both say "Closes exactly.", and East "Drains ←" by 200 mm, where it drains → by 70 mm. Nothing
+   says that its ends rest on two known points that no circuit joins.
+2. **Two readings of one place may disagree by any amount, with no warning.** With 19.500 at 0 m, and both
+   19.495 and 19.000 at 100 m, the panel says "the ends differ by 5 mm". And with 19.500, 19.600 and 19.400
+   at 0, 50 and 100 m, a second, wrong height of 20.000 at 0 m takes away the warning about 50 m.
+3. **A failed check only shows under its own row.** With a check 397 mm out in row 2 of 33, the book opens
+   at "Closes exactly." and a direction. The heading counts flagged circuits, but not failed checks.
+4. **Keys fall behind on the largest books.** With 99,998 points on one bed, holding ↑ for 3 s left the
+   screen 2 s behind at 80 by 24. If the heights also jump about by 300 mm, it was 32 s behind at 200 by
+   60. With 2,000 such points it kept up.
+5. **The copy of a private book isn't private.** A book with mode 600 keeps that when it's saved, but its
+   copy in `levelbook-rescue` has 644.
