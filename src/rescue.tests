@@ -11,7 +11,7 @@ import server/scenarios {
 import ./book { Book }
 import ./book_file
 import ./main
-import ./samples { book_of, closed_site, closing_keys, site, two_days }
+import ./samples { book_of, closed_site, closing_keys, mistyped, site, two_days }
 import ./sessions { Stop, press }
 
 const folder = "/home/ann/levelbook-rescue"
@@ -290,5 +290,65 @@ test "with no home folder, nothing is written and the book is still printed" wit
     program.type_text(closing_keys + "q")
     expect program.wait_for_exit(5s) == 1 and has_printed(program, closed_site())
     expect program.terminal_output().contains("no copy could be made") and all_files() == before
+  })
+}
+
+fn remove(path: Path) { main_host().run_function(() => io.remove_tree(path)) }
+
+fn six_rows() -> Book { Book { ..mistyped(), readings: mistyped().readings[..6] } }
+
+// Opens a book of seven rows, deletes the last and lets that be saved.
+fn delete_a_row() -> HostProcess {
+  write_file("card/site.json", book_file.encode(mistyped()))
+  program = open("card/site.json")
+  press(program, "d", "Row 7 deleted.")
+  _ = tasks.sleep(1s)
+  expect book_in("card/site.json") == six_rows()
+  program
+}
+
+test "if an older file is put back after the last save, it's left alone and the book is copied"
+    with scenarios {
+  with_card(() => {
+    program = delete_a_row()
+    write_file("card/site.json", book_file.encode(mistyped()))
+    each(Stop.quit, Stop.terminate).send_to(program)
+    expect program.wait_for_exit(5s) == 1 and has_printed(program, six_rows())
+    expect program.terminal_output().contains("{folder}/1-site.json")
+    expect book_in("{folder}/1-site.json") == six_rows() and book_in("card/site.json") == mistyped()
+  })
+}
+
+test "a file that's removed after the last save is saved again" with scenarios {
+  with_card(() => {
+    program = delete_a_row()
+    remove("card/site.json")
+    program.type_text("q")
+    expect program.wait_for_exit(5s) == 0 and is_home_untouched()
+    expect read_file("card/site.json") == book_file.encode(six_rows())
+  })
+}
+
+test "a folder that's removed after the last save isn't made again, and the book is copied"
+    with scenarios {
+  with_card(() => {
+    program = delete_a_row()
+    remove("card")
+    program.type_text("q")
+    expect program.wait_for_exit(5s) == 1 and has_printed(program, six_rows())
+    expect program.terminal_output().contains("{folder}/1-site.json")
+    expect book_in("{folder}/1-site.json") == six_rows()
+    expect not main_host().run_function(() => io.exists("card"))
+  })
+}
+
+test "a run that changed nothing doesn't bring a removed file back" with scenarios {
+  with_card(() => {
+    write_file("card/site.json", book_file.encode(mistyped()))
+    program = open("card/site.json")
+    remove("card/site.json")
+    program.type_text("q")
+    expect program.wait_for_exit(5s) == 0
+    expect read_file("card/site.json") is none and is_home_untouched()
   })
 }

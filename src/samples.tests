@@ -84,6 +84,22 @@ pub fn two_days() -> Book {
   }
 }
 
+// Row 5 has "bm1" for "BM1", so the reading at 200 m has no height.
+pub fn mistyped() -> Book {
+  Book {
+    known_heights: Map.of_pairs([("BM1", 20_000)]),
+    readings: [
+      back("BM1", 1500),
+      Reading { ..on_bed("East", 0, 2000), point: "A" },
+      Reading { ..on_bed("East", 20_000, 1980), point: "B" },
+      fore("BM1", 1500),
+      back("bm1", 1200),
+      Reading { ..on_bed("East", 200_000, 2000), point: "C" },
+      fore("BM1", 1200),
+    ],
+  }
+}
+
 // Spaces of several widths, joiners, direction marks, a soft hyphen and a byte-order mark.
 const unseen_chars =
   " \u{a0}\u{2009}\u{3000}\u{200b}\u{200c}\u{200d}\u{2060}\u{200e}\u{200f}\u{ad}\u{feff}"
