@@ -12,6 +12,7 @@ import ./book { Book }
 import ./book_file
 import ./main
 import ./samples { book_of, closed_site, closing_keys, mistyped, site, two_days }
+import ./screens
 import ./sessions { Stop, press }
 
 const folder = "/home/ann/levelbook-rescue"
@@ -350,5 +351,112 @@ test "a run that changed nothing doesn't bring a removed file back" with scenari
     program.type_text("q")
     expect program.wait_for_exit(5s) == 0
     expect read_file("card/site.json") is none and is_home_untouched()
+  })
+}
+
+// What someone else may do to the book's file.
+type Meddling =
+  | put_back
+  | add_reading
+  | respell
+  | scribble
+  | empty
+  | deny
+  | make_folder
+  | remove_file
+  | remove_folder
+
+fn Meddling.cause(self, shown: Book) {
+  main_host().edit_disk(disk => disk.denied.clear())
+  if self is not :deny { remove("card/site.json") }
+  match self {
+    :put_back => write_file("card/site.json", book_file.encode(site()))
+    :add_reading => write_file("card/site.json", book_file.encode(Book {
+      ..shown,
+      readings: shown.readings + site().readings,
+    }))
+    :respell => write_file("card/site.json", json.encode(shown).replace("BM1", " BM1"))
+    :scribble => write_file("card/site.json", "Theirs.")
+    :empty => write_file("card/site.json", "")
+    :deny => main_host().edit_disk(disk => disk.denied.push("card/site.json"))
+    :make_folder => write_file("card/site.json/inside", "Theirs.")
+    :remove_file => {}
+    :remove_folder => remove("card")
+  }
+}
+
+table Entry | keys: Str {
+  tolerance | "t5\r"
+  reading   | closing_keys
+  undo      | "u"
+  look      | "\x1b[A"
+}
+
+type Happening = enter(Entry) | meddle(Meddling) | rest
+type Happenings = List<Happening> where it.size <= 5
+
+// The book that the next run would open.
+fn book_on_card() -> Book? {
+  var found = try json.try_decode<Book>(try read_file("card/site.json"))
+  found.clean_names()
+  found
+}
+
+test "whatever befalls the file and whenever, a changed book ends up in it, or else I'm told" (
+  happenings: Happenings,
+  stop: Stop,
+) with scenarios {
+  with_card(() => {
+    program = open("card/site.json")
+    var with_no_disk = screens.open(site(), (60, 12)), is_changed = false
+    for happening in happenings {
+      match happening {
+        :enter(entry) => {
+          program.type_text(entry.keys)
+          _ = with_no_disk.press(entry.keys)
+          if entry is :tolerance | :reading { is_changed = true }
+        }
+        :meddle(meddling) => meddling.cause(with_no_disk.app.survey.book)
+        :rest => _ = tasks.sleep(4s)
+      }
+
+      _ = tasks.sleep(100ms)
+    }
+
+    shown = with_no_disk.app.survey.book
+    before = all_files()
+    stop.send_to(program)
+    exit_code = program.wait_for_exit(5s)
+    if not is_changed {
+      expect exit_code == stop.exit_code and all_files() == before
+    } else if exit_code == 1 {
+      expect has_printed(program, shown) and book_in("{folder}/1-site.json") == shown
+      expect all_files().get("card/site.json") == before.get("card/site.json")
+    } else {
+      expect exit_code == stop.exit_code and book_on_card() == shown and is_home_untouched()
+    }
+  })
+}
+
+test "however it's stopped, the file that it finds after the last save decides how it ends"
+    with scenarios {
+  with_card(() => {
+    program = delete_a_row()
+    (meddling, stop) = (each(Meddling.all), each(Stop.all))
+    meddling.cause(six_rows())
+    var expected = all_files()
+    stop.send_to(program)
+
+    contents = book_file.encode(six_rows()).into_bytes()
+    if meddling is :respell | :remove_file {
+      if meddling is :remove_file { expected["card/site.json"] = contents }
+      expect program.wait_for_exit(5s) == stop.exit_code and not has_printed(program, six_rows())
+    } else {
+      expected["{folder}/1-site.json"] = contents
+      expect program.wait_for_exit(5s) == 1 and has_printed(program, six_rows())
+      expect program.terminal_output().contains("{folder}/1-site.json")
+    }
+
+    expect all_files() == expected
   })
 }
