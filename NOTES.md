@@ -30,6 +30,7 @@ None.
 13. Selecting a row changes nothing in the book, or in what the panel says of that row's whole channel.
 14. Measuring a channel's distances from the other end swaps the two sides of a point and turns their
     arrows round, and changes no fall.
+15. If I changed the book, then as the program ends it's in its file, or I'm told that it isn't.
 
 ## Other rules
 - The tolerance is one number of millimeters for the whole book, whatever a circuit's length. A new
@@ -98,11 +99,17 @@ None.
   Keys work meanwhile.
 - While a save is failing, the screen says NOT SAVED and it's tried again every 3 seconds. If it
   still fails at the end, the book is printed as JSON and the exit code is 1.
-- Before that, a last save that fails is copied to `levelbook-rescue` in the folder that HOME names,
-  however the program was told to stop. For `card/site.json` it's `1-site.json`, or the lowest number
-  whose name nothing has. The message names the copy, or says that none could be made.
+- If a run has changed the book and it counts as saved, the file is looked at once more at the end. Any
+  finished dialog, mark or delete is a change, even if it's undone. The file has the book if it would
+  open as that book, however it's laid out. If it's missing, the book is saved again. Anything else, or a
+  file that can't be read, is left alone and counts as a failed last save.
+- A book whose last save is refused ends as unsaved, even if another program has put an equal book in
+  the file, laid out in its own way.
+- Before the book is printed, a last save that fails is copied to `levelbook-rescue` in the folder that
+  HOME names, however the program was told to stop. For `card/site.json` it's `1-site.json`, or the lowest
+  number whose name nothing has. The message names the copy, or says that none could be made.
 - That folder is made if need be, but a missing home folder isn't, and nothing else is written. A
   name that would pass 255 bytes loses its start, and a path with no name counts as `book.json`.
-- Once the screen has closed, the program waits for the last save, and then for any copy, and says so
-  after a second of either. Ctrl-C then gives it up, and the book is printed with exit code 1.
-  SIGTERM, SIGHUP and SIGQUIT don't. A save that was given up makes no copy.
+- Once the screen has closed, the program waits for the last save, the look at the file and then any
+  copy, and says so after a second of each. Ctrl-C then gives it up, and the book is printed with exit
+  code 1. SIGTERM, SIGHUP and SIGQUIT don't. A save or a look that was given up makes no copy.

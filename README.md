@@ -97,7 +97,11 @@ terminal, the book is copied to a new file in `levelbook-rescue` in your home fo
 book. The book is printed too, a message names the copy or says that none could be made, and the exit
 code is 1.
 
-Ctrl-C gives up a last save or a copy that's slow. A save that was given up makes no copy.
+If you've changed the book, the program looks at its file once more as it ends. If the file has been
+removed, the book is saved again. If it has anything else, even a newer book, or can't be read, it's left
+alone, and your book is copied and printed as above. A run that changed nothing writes nothing.
+
+Ctrl-C gives up a last save, that look or a copy, if it's slow. No copy is made after that.
 
 ## What's proved
 ### Heights and flow
@@ -147,20 +151,23 @@ These hold for every command. Which key runs which command is only tested.
 
 ### Saving
 These are about when a save is tried, and when it's believed. What a save does to the file is only
-tested: that it writes the whole book, and never over another program's changes. Nor does a book that
-counts as saved have to be in the file still, since the file is only looked at during a save.
+tested: that it writes the whole book, and never over another program's changes.
 - After any change or undo, the book doesn't count as saved until a save of that very book has
   succeeded. Once it's NOT SAVED, it stays so until then. That a failed save leads to NOT SAVED in the
   first place is only tested.
 - Once the screen has closed, the book either counts as saved, or is printed with exit code 1.
+- A book that was changed only ends as saved if, after all its other saves, the file was read and had
+  that book, or was missing and a save of that book then succeeded. That look writes only if the file is
+  missing. How the file is read and compared is only tested.
 - If the book is unsaved when the screen closes, a save of that very book is tried, unless one under
   way saves it or Ctrl-C gives up. Only the separate steps of this are proved: the screen hands its last
   book over, that book is kept until it's in the file, and the saving doesn't end without trying it,
   except at Ctrl-C. That the steps work together is only tested.
-- A copy is tried exactly when the book ends up unsaved and Ctrl-C didn't give the save up. That's
-  before the book is printed, and the copy never replaces a file.
+- A copy is tried exactly when the book ends up unsaved and Ctrl-C didn't give up the save or the look
+  at the file. That's before the book is printed, and the copy never replaces a file.
 
 The rest of saving is only tested too:
+- that a book that's found in its file ends as saved, and that a run that changed nothing writes nothing
 - how soon a save starts, and that no older book is written over one that counts as saved
 - that no signal ends the program before the book is saved or printed
 - that what's printed or copied reads back as the book that was on the screen
@@ -196,6 +203,10 @@ circuit is judged by itself, so errors that are within the tolerance can add up 
 A kill or a power cut while the screen says Saving… can lose the changes that are being saved.
 So can one while it says NOT SAVED. Closing the terminal then loses them only if the last try fails
 and no copy can be made. A disk that hangs hasn't failed, so it's waited for, and no copy is made.
+
+The file isn't watched between saves. If it's removed or replaced, the screen says nothing until the next
+change, and otherwise that's only found as the program ends. A kill or a power cut before then loses what
+the file no longer has.
 
 Alt keys don't go by words in a field. A terminal sends Alt and a letter as Esc and that letter, and
 they're read as those two keys, so Alt-F cancels the dialog and starts a foresight.

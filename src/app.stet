@@ -19,8 +19,16 @@ pub type App {
   pub notice: Text = "",             // what the last key did
   pub escaped_at: Duration? = none,  // when the last key came, if that was Esc
   pub readonly save_state: SaveState = :saved,
+  pub readonly is_changed: Bool = false,  // in this run, even if that's been undone
   undos: Frozen<List<Change>>,
 }
+  // No change goes unnoticed, or is forgotten.
+  claim every method {
+    if not @is_changed {
+      not old @is_changed and identical(@survey.book, old @survey.book)
+    }
+  }
+
   // A book that has changed in any way, even by an undo, doesn't count as saved until it's marked.
   claim every method except [mark_saved] {
     if @save_state is :saved {
@@ -191,6 +199,7 @@ fn App.apply(edit self, change: Change) -> Change {
   }
 
   @survey = Frozen.of(Survey.new(book))
+  @is_changed = true
   if @save_state is :saved { @save_state = :pending }
   @notice = describe(change, undo)
   undo

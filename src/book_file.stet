@@ -1,5 +1,6 @@
 // Loads and saves a book as JSON.
 import cores
+import file_details
 import io
 import json
 import sha256 { sha256 }
@@ -44,4 +45,37 @@ pub fn BookFile.save(edit self, path: Path, book: Book) {
   }))
 
   @expected = Set.of([hash])
+}
+
+// For a book that's been saved, in case the file has been removed or replaced since. It's saved
+// again if the file is missing, and a file that has anything else is a failure.
+pub fn BookFile.confirm(edit self, path: Path, book: Book) {
+  claim if succeeds {
+    (any BookFile.save(_, to, saved) returned _ { to.bytes == path.bytes and saved == book })
+      or any read_patiently(from) returned contents {
+        from.bytes == path.bytes and opens_as(contents, book)
+      }
+  }
+
+  // Only a missing file is written.
+  claim never uses files except [files.read, BookFile.save]
+  claim before BookFile.save(_, _, _) { read_patiently failed io.Error { reason: :missing, .. } }
+
+  contents = read_patiently(path) catch io.Error { reason: :missing, .. } {
+    return @save(path, book)
+  }
+
+  if not opens_as(contents, book) { fail ChangedElsewhere {} }
+}
+
+// Waits for a disk that hangs, as a save does and `io.read` doesn't, but not for a pipe's writer.
+fn read_patiently(path: Path) -> List<u8> {
+  cores.without_blocking(() => file_details.open_regular_file(path).read_all())
+}
+
+// The same book can be written in other ways, as by an editor that indents it afresh.
+fn opens_as(contents: [u8], book: Book) -> Bool {
+  var found = json.decode_saved<Book>(contents) catch _ { return false }
+  found.clean_names() catch _ { return false }
+  found == book
 }

@@ -41,8 +41,9 @@ data Exit { code: u8, signal: SignalKind? = none }
 claim never uses App.new except [load]
 claim never uses App.mark_saved except [autosave.keep_up]
 claim never uses Tray.report_saved except [autosave.keep_saving]
-claim never uses BookFile.save except [autosave.keep_saving]
-claim never uses files except [book_file.open, BookFile.save, rescue.save_copy]
+claim never uses BookFile.save except [autosave.keep_saving, BookFile.confirm]
+claim never uses BookFile.confirm except [look_once_more]
+claim never uses files except [book_file.open, BookFile.save, BookFile.confirm, rescue.save_copy]
 claim never uses rescue.save_copy except [finish]
 
 // Nothing else gives the saving task a book, takes one from it or tells it to stop.
@@ -128,9 +129,27 @@ table exit_code_for(ending: ui.Ending) -> u8 {
   :interrupted => 130  // as a shell reports Ctrl-C
 }
 
+// Nothing watches the file between saves, so a changed book only stays saved if it's found there
+// now. Returns true if the user gave up waiting for that.
+fn look_once_more(path: Path, edit state: State, signals: SignalQueue) -> Bool {
+  claim identical(state.app.survey.book, old state.app.survey.book)
+  claim result == wait_for_ctrl_c returned true
+  claim if not old state.app.is_changed { BookFile.confirm never called }
+
+  autosave.keep_up(edit state.app)
+  if not state.app.is_changed or state.app.save_state is not :saved { return false }
+
+  tasks.cancel_when_with(
+    edit state,
+    () => wait_for_ctrl_c(signals),
+    (edit last) => last.file.confirm(path, last.app.survey.book) catch e {
+      last.app.mark_save_failed("{e}")
+    },
+  )
+}
+
 // However it ended, the readings are either in the file or in front of the user.
-fn finish(path: Path, edit app: App, exit: Exit, is_given_up: Bool, signals: SignalQueue) -> u8 {
-  claim identical(app.survey.book, old app.survey.book)
+fn finish(path: Path, app: App, exit: Exit, is_given_up: Bool, signals: SignalQueue) -> u8 {
   claim if app.save_state is :saved {
     result == exit.code
   } else {
@@ -149,7 +168,6 @@ fn finish(path: Path, edit app: App, exit: Exit, is_given_up: Bool, signals: Sig
   // The copy comes first, since printing may fail or hang on a terminal that's gone.
   claim before rescue.save_copy(_, _) { Console.print never called }
 
-  autosave.keep_up(edit app)
   reason: Text = match app.save_state {
     :saved => {
       // If a signal stopped the program, it exits by that signal once main has returned.
@@ -184,7 +202,16 @@ fn main() -> u8 {
   claim after run_on_screen(_) failed _ { finish called }
   claim every finish(_, _, _, _, _) returned code { result == code }
   claim before finish(_, _, _, is_given_up, _) {
-    last work_on returned ending and ending.1 == is_given_up
+    last work_on returned ending and is_given_up == (ending.1 or look_once_more returned true)
+  }
+
+  // A changed book only ends as saved if it's been found in the file, or put back there, after all
+  // the other saves.
+  claim before BookFile.confirm(_, _, _) { work_on returned _ }
+  claim before finish(_, app, _, _, _) {
+    if app.is_changed and app.save_state is :saved {
+      last BookFile.confirm(_, _, found) returned _ and identical(found, app.survey.book)
+    }
   }
 
   options = cli.read<Options>("levelbook") catch e { return cli.report(e) }
@@ -193,7 +220,8 @@ fn main() -> u8 {
 
   // From here on, these signals can't end the program before the book is saved or printed.
   sockets.receive_signals([:term, :int, :hup, :quit], signals => with Tray = TrayState.new() {
-    (exit, is_given_up) = work_on(path, edit state, signals)
-    finish(path, edit state.app, exit, is_given_up, signals)
+    (exit, is_save_given_up) = work_on(path, edit state, signals)
+    is_look_given_up = look_once_more(path, edit state, signals)
+    finish(path, state.app, exit, is_save_given_up or is_look_given_up, signals)
   })
 }

@@ -460,3 +460,68 @@ test "however it's stopped, the file that it finds after the last save decides h
     expect all_files() == expected
   })
 }
+
+test "a slow look at the file is announced and waited for, and only Ctrl-C gives it up"
+    with scenarios {
+  with_card(() => {
+    program = delete_a_row()
+    if each(false, true) { remove("card/site.json") }
+    set_disk_fault(:stalled("card"))
+    press(program, "q", "still saving")
+    signal: SignalKind = each(:int, :term, :hup, :quit)
+    program.signal(signal)
+    if signal is :int {
+      expect program.wait_for_exit(1s) == 1 and has_printed(program, six_rows())
+    } else {
+      expect program.wait_for_exit(1h) is none
+      set_disk_fault(:ok)
+      expect program.wait_for_exit(1s) == 0 and book_in("card/site.json") == six_rows()
+    }
+
+    expect is_home_untouched()
+  })
+}
+
+test "a change that's been undone still counts as one" with scenarios {
+  with_card(() => {
+    program = delete_a_row()
+    press(program, "u", "Undone.")
+    _ = tasks.sleep(1s)
+    remove("card/site.json")
+    program.type_text("q")
+    expect program.wait_for_exit(5s) == 0 and book_in("card/site.json") == mistyped()
+  })
+}
+
+test "a full disk doesn't matter at the end, unless the book has to be saved again" with scenarios {
+  with_card(() => {
+    program = delete_a_row()
+    is_removed = each(false, true)
+    if is_removed { remove("card/site.json") }
+    set_disk_fault(:full, optional: not is_removed)
+    program.type_text("q")
+    expect program.wait_for_exit(5s) == if is_removed { 1 } else { 0 }
+    expect has_printed(program, six_rows()) == is_removed
+  })
+}
+
+test "of two programs that find the file gone at once, one saves its book and the other copies it"
+    with scenarios {
+  with_card(() => {
+    var programs = List<HostProcess>()
+    for tolerance in 0..2 {
+      programs.push(open("card/site.json"))
+      press(programs[tolerance], "t{tolerance}\r", "Tolerance {tolerance} mm")
+      _ = tasks.sleep(1s)
+    }
+
+    remove("card/site.json")
+    set_disk_fault(:slow(10ms))
+    for program in programs { program.type_text("q") }
+    expect programs.map(program => program.wait_for_exit(1m) else -1).sorted() == [0, 1]
+    for tolerance, program in programs {
+      path = if program.wait_for_exit(1s) == 0 { "card/site.json" } else { "{folder}/1-site.json" }
+      expect book_in(path) == Book { ..site(), tolerance }
+    }
+  })
+}

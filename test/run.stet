@@ -1,5 +1,6 @@
 // Types into the built program, PROGRAM, on a terminal of its own, and checks what it draws.
 import exec
+import file_details
 import io
 import net
 import settings
@@ -49,12 +50,30 @@ fn session(book: Str, steps: [(Str, Str)]) {
   quit(child, terminal)
 }
 
-fn quit(child: exec.Child, terminal: net.Conn) {
+fn quit(child: exec.Child, terminal: net.Conn, exit_code: Int = 0) {
   terminal.add("q".bytes)
 
   // Read to the end, since it can't end while the terminal's buffer is full.
   while tasks.limit_waits(30s, () => terminal.next()) is not none {}
-  if not exec.wait_for_end(child) is :exited(0) { panic("it didn't end cleanly") }
+  if not (exec.wait_for_end(child) is :exited(code) and code == exit_code) {
+    panic("it didn't exit with {exit_code}")
+  }
+}
+
+// Sets the tolerance in large.json and lets that be saved. Then it meddles with the file, and
+// quits.
+fn meddle_after_save(tolerance: Int, exit_code: Int, meddle: fn() fails io.Error) {
+  child = start("large.json")
+  terminal = Exec.stream(child, :input) else panic("it has no terminal")
+  var screen = tui.Pane.new(80, 24, 0)
+  wait_for(terminal, edit screen, "Level book")
+  play(terminal, edit screen, [("t{tolerance}\r", "The tolerance is {tolerance} mm.")])
+  while screen.frame(0).text().contains("Saving…") {
+    _ = screen.push(tasks.limit_waits(30s, () => terminal.next()) else panic("it has ended"))
+  }
+
+  meddle()
+  quit(child, terminal, exit_code)
 }
 
 // Opens card/site.json and takes its folder away. Then it plays the steps, and closes the terminal.
@@ -206,8 +225,19 @@ fn main() {
   ])
   session("large.json", [("", "from 1 m to 50000 m, falling 49992 mm")])
 
+  meddle_after_save(9, exit_code: 0, () => io.remove("large.json"))
+  session("large.json", [("", "Tolerance 9 mm")])
+
+  // Nobody will ever write to this pipe.
+  meddle_after_save(8, exit_code: 1, () => {
+    io.remove("large.json")
+    file_details.make_pipe("large.json", 0o600)
+  })
+
+  session("levelbook-rescue/1-large.json", [("", "Tolerance 8 mm")])
+
   io.make_folders("card")
-  io.rename("large.json", "card/site.json")
+  io.rename("levelbook-rescue/1-large.json", "card/site.json")
   lose_card_and_terminal([("t6\r", "NOT SAVED")])
   session("levelbook-rescue/1-site.json", [("", "OUTSIDE TOLERANCE: closing error -7 mm")])
 }
