@@ -29,3 +29,16 @@ pub fn text_of(book: Book, size: (Int, Int) = (80, 24)) -> Text {
   var screen = open(book, size)
   screen.press("")
 }
+
+pub fn panel_top(page: Str) -> Size {
+  page.lines().find_where(line => line.contains("(c for the next)")) else panic("no panel: {page}")
+}
+
+// The lines of a narrow screen's panel, from its top down to the plot, which has to be there.
+pub fn said_on(page: Str) -> List<Text> {
+  lines = page.lines()
+  plot = lines.find_where(line => line.contains("┤")) else panic("no plot: {page}")
+  lines[panel_top(page) + 1..plot].map(inside_borders)
+}
+
+pub fn inside_borders(line: Str) -> Text { "{line.trim_prefix("│").trim_suffix("│").trim()}" }

@@ -3,7 +3,7 @@ import random
 import ./book { Book, Name, Reading }
 import ./lengths { Millimeters }
 import ./samples { back, fore, on_bed }
-import ./screens { Screen }
+import ./screens { Screen, panel_top, said_on }
 
 const clear = "\x15"
 const whole = "Drains ← from 200 m to 0 m, falling 20 mm (1 in 10,000)."
@@ -48,17 +48,6 @@ fn set_staff(edit screen: Screen, number: Size, staff: Str) {
   }
 
   _ = screen.press("e\r{clear}{staff}\r{last_fields}")
-}
-
-fn panel_top(page: Str) -> Size {
-  page.lines().find_where(line => line.contains("(c for the next)")) else panic("no panel: {page}")
-}
-
-// The lines of a narrow screen's panel, from its top down to the plot, which has to be there.
-fn said_on(page: Str) -> List<Text> {
-  lines = page.lines()
-  plot = lines.find_where(line => line.contains("┤")) else panic("no plot: {page}")
-  lines[panel_top(page) + 1..plot].map(line => "{line.trim_prefix("│").trim_suffix("│").trim()}")
 }
 
 fn said_at(edit screen: Screen, number: Size) -> List<Text> {
