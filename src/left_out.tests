@@ -1,5 +1,7 @@
 // Reads what the panel says of the readings that don't count for a channel's flow.
-import ./samples { mistyped, two_days }
+import random
+import ./book { Name, Reading }
+import ./samples { back, book_of, fore, mistyped, on_bed, two_days }
 import ./screens { said_on }
 
 const clear = "\x15"
@@ -51,4 +53,56 @@ test "at 80 by 24 there's room for all six sentences, the plot and the selected 
     "Beyond 20 m it drains →, falling 120 mm.",
   ]
   expect page.contains("└ 0 m ─") and page.contains("19.520 East 20 m")
+}
+
+type Fate = counts | uncorrected | no_height
+
+// Each kind has these readings before and after those on the beds, and can follow any other.
+table Circuit  | opening: List<Reading>               | closing: List<Reading> | fate: Fate {
+  closed       | [back("BM1", 1500)]                  | [fore("BM1", 1500)]    | :counts
+  flagged      | [back("BM1", 1500)]                  | [fore("BM1", 1400)]    | :uncorrected
+  open         | [back("BM1", 1500)]                  | []                     | :uncorrected
+  misnamed     | [back("bm1", 1500)]                  | [fore("BM1", 1500)]    | :no_height
+  no_backsight | [back("BM1", 1500), fore("T1", 900)] | []                     | :no_height
+}
+
+type Circuits = List<Circuit> where it.size <= 3
+
+// The number in the sentence that has these words, or 0 if the page has none.
+fn count_said(page: Str, words: Str) -> Int {
+  line = page.lines().first_where(line => line.contains(words)) else return 0
+  count = screens.inside_borders(line).words().filter_map(word => word.to_int())[0]
+  expect count > 0 and line.contains("left out of the flow.")
+  count
+}
+
+test "every reading on a bed counts for its flow or is counted as left out, and the plot still fits" (
+  circuits: Circuits,
+  seed: u64,
+) {
+  set_time_limit(120s)
+  var rng = random.new(seed), readings = List<Reading>(), fates = List<(Name, Fate)>()
+  for circuit in [Circuit.closed] + circuits {
+    readings += circuit.opening
+    for _ in 0..1 + rng.below(4) {
+      name: Name = if rng.below(4) == 0 { "West" } else { "East" }
+      readings.push(on_bed(name, 1000 * rng.below(9), 2000 + 20 * rng.below(5)))
+      fates.push((name, circuit.fate))
+    }
+
+    readings += circuit.closing
+  }
+
+  var screen = screens.open(book_of(readings))
+  if rng.below(2) == 0 { screen.app.mark_save_failed("long ".repeat(rng.below(55))) }
+  for number in reverse 1..=readings.size {
+    page = screen.press("")
+    own = fates.filter(((name, _)) => page.contains("Channel {name} (")).map(found => found.1)
+    expect count_said(page, "not corrected") == own.count(fate => fate is :uncorrected)
+    expect count_said(page, "no height, and") == own.count(fate => fate is :no_height)
+    expect page.contains("┤") == own.any(fate => fate is not :no_height)
+    expect page.lines()[..screens.panel_top(page)]
+      .any(line => screens.inside_borders(line).starts_with("{number} "))
+    _ = screen.press("\x1b[A")
+  }
 }
