@@ -31,6 +31,7 @@ None.
 14. Measuring a channel's distances from the other end swaps the two sides of a point and turns their
     arrows round, and changes no fall.
 15. If I changed the book, then as the program ends it's in its file, or I'm told that it isn't.
+16. Every reading on a channel's bed either counts for its flow, or is counted in its panel as left out.
 
 ## Other rules
 - The tolerance is one number of millimeters for the whole book, whatever a circuit's length. A new
@@ -76,6 +77,8 @@ None.
 - If the bed between the ends is above the upper one by the tolerance or more, the direction comes
   with a warning. Only corrected heights count, the upper end's highest reading is the one that's
   used, and with a tolerance of 0 it takes 1 mm.
+- The count of a channel's readings that have no height goes below its other sentences, including the
+  one with ○. It's there with a direction or without, unless it's 0.
 - If the selected row is on a channel's bed, has a corrected height and lies between that channel's
   ends, the panel says how the bed runs up to its distance, and beyond it. Those two sentences go below
   the others, and above the plot. A row at an end's distance gets neither.
@@ -83,7 +86,7 @@ None.
   corrected reading at that distance counts for both sides, whichever is selected. A side that would
   get the warning ends "but a high point is in the way".
 - At 80 by 24, every sentence is shown whole and the plot is still drawn. Below the table, the panel
-  only grows when the two sides wouldn't otherwise fit. On a shorter screen, it stops growing when the
+  only grows when they wouldn't otherwise fit. On a shorter screen, it stops growing when the
   table is down to two lines, so the plot goes first, and then the last sentences.
 - The profile is that of the selected row's channel, or else the nearest one above. It's drawn at
   least five tolerances tall, so that noise doesn't look like a slope.

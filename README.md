@@ -44,6 +44,11 @@ under its row says so: `Check: 397 mm above the known height.`
 `t` sets the tolerance, `e` edits a row, `d` deletes one, `u` undoes, `c` shows the next channel,
 `?` explains the rest and `q` quits. NOTES.md has the finer rules.
 
+Only corrected heights count for the flow, and the panel counts the channel's other readings. Those of an
+open or flagged circuit are drawn as ○. Those with no height, as after a mistyped backsight, can't be drawn:
+
+    1 reading has no height, and is left out of the flow.
+
 ## Each side of a point
 A channel's two ends speak for all of it. To read off its parts, select a row between them that has a
 corrected height. Here the bed falls steadily for 180 m, and its last point, at 200 m, is on silt:
@@ -126,6 +131,7 @@ A known point includes a peg, where it counts as one.
 
 Only corrected heights count for the flow. So a channel's ends here are its least and greatest
 distances that have one, and they may be short of the last points that were read.
+- Each of a channel's readings is either a point of its profile, or in the count of those with no height.
 - A channel has a direction exactly when all the heights at one end are above all those at the other,
   by at least the tolerance. It's from the higher end to the lower.
 - The fall is that of the pair of end readings that falls least, even if it's too small for a
@@ -185,8 +191,8 @@ The rest of saving is only tested too:
   commands are compared with a plain model of the book, and with the same keys bunched differently in
   time.
 - **Drawing:** the table, its warnings and its remarks on pegs, the count of flagged circuits, the
-  plot, the gradient, Saving…, NOT SAVED and all the wording. Generated circuits are read back off the
-  screen and added up.
+  plot, the gradient, the panel's two counts of what's left out, Saving…, NOT SAVED and all the wording.
+  Generated circuits are read back off the screen and added up.
 - **The file:** loading, saving and copying to the home folder, with kills, power cuts, signals, a
   closed terminal, a full, slow, hung or failing disk, changes by hand and several programs running.
 - **Size:** books of 100,000 readings, one with a chain of 25,000 pegs and one with 99,998 points on

@@ -69,6 +69,22 @@ pub fn profile(survey: Survey, name: Str) -> Profile {
   whole
 }
 
+// How many of the channel's readings its profile leaves out.
+pub fn count_without_height(survey: Survey, name: Str) -> Size {
+  claim result + profile(survey, name).points.size
+    == survey.book.readings.count(reading => reading.station?.channel == name)
+
+  var count = 0
+  for row, reading in survey.book.readings {
+    invariant count + rows_on_bed(survey.book, survey.lines, name, row)
+      == survey.book.readings[..row].count(above => above.station?.channel == name)
+
+    if survey.lines[row] is none and reading.station?.channel == name { count += 1 }
+  }
+
+  count
+}
+
 // The bed on each side of a distance, taken alone. The points at that distance are on both.
 pub data Sides { distance: Millimeters, up_to: Profile, beyond: Profile }
 
@@ -187,6 +203,8 @@ fn bed(book: Book, lines: [Line?], channel: Str) -> List<BedPoint> {
     }
   }
 
+  claim result.size == rows_on_bed(book, lines, channel, lines.size)
+
   var points = List<BedPoint>()
   for row, reading in book.readings {
     station = reading.station else continue
@@ -207,6 +225,11 @@ spec fn is_on_bed(book: Book, lines: [Line?], channel: Str, row: Int) -> Bool {
   book.readings.get(row)?.station is some(station)
     and station.channel == channel
     and lines.get(row) is some(some(_))
+}
+
+// Counts the rows above `end`.
+spec fn rows_on_bed(book: Book, lines: [Line?], channel: Str, end: Int) -> Int {
+  range_list(0, end).count(row => is_on_bed(book, lines, channel, row))
 }
 
 spec fn is_point_of(book: Book, lines: [Line?], channel: Str, point: BedPoint) -> Bool {

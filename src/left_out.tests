@@ -13,8 +13,10 @@ test "a reading with no height is counted in the panel, until its backsight is m
     == ["Drains ← from 20 m to 0 m, falling 20 mm (1 in 1,000).", one_has_no_height]
 
   screen.go_to(5)
-  expect said_on(screen.press("e{clear}BM1\r\r\r"))
-    == ["Drains → from 0 m to 200 m, falling 300 mm (1 in 667)."]
+  expect said_on(screen.press("e{clear}BM1\r\r\r")) == [
+    "Drains → from 0 m to 200 m, falling 300 mm (1 in 667).",
+    "But at 20 m the bed is above its upper end.",
+  ]
 
   _ = screen.press("u")
   screen.go_to(1)

@@ -22,6 +22,8 @@ pub fn show(survey: Survey, name: Name, selected_row: Size, position: Position) 
   whole = channel.profile(survey, name)
   sides = channel.sides(survey, selected_row)
   var sentences = about_whole(whole, tolerance)
+  without_height = channel.count_without_height(survey, name)
+  if without_height > 0 { sentences.push(about_no_height(without_height)) }
   if sides is some(found) {
     sentences.push(about_side("Up to", found.distance, found.up_to))
     sentences.push(about_side("Beyond", found.distance, found.beyond))
@@ -29,7 +31,6 @@ pub fn show(survey: Survey, name: Name, selected_row: Size, position: Position) 
 
   height: ui.Length = match position {
     :beside_table => :fill
-    :below_table(_, _) if sides is none => :percent(usual_percent)
     :below_table(columns, rows) => height_to_fit(sentences, columns, rows)
   }
 
@@ -69,6 +70,11 @@ fn about_whole(whole: Profile, tolerance: Tolerance) -> List<Run> {
   }
 
   sentences
+}
+
+fn about_no_height(count: Size) -> Run {
+  subject = count.with_noun("reading has no height, and is", "readings have no height, and are")
+  Run { text: "{subject} left out of the flow.", style: styles.alarm }
 }
 
 fn about_side(opening: Str, distance: Int, side: Profile) -> Run {
