@@ -100,6 +100,12 @@ pub fn mistyped() -> Book {
   }
 }
 
+// One circuit of 62 rows, which is several pages.
+pub fn long_bed() -> Book {
+  bed = List.filled_by(60, meters => on_bed("East", 1000 * meters, 2000))
+  book_of([back("BM1", 1500)] + bed + [fore("BM1", 1500)])
+}
+
 // Spaces of several widths, joiners, direction marks, a soft hyphen and a byte-order mark.
 const unseen_chars =
   " \u{a0}\u{2009}\u{3000}\u{200b}\u{200c}\u{200d}\u{2060}\u{200e}\u{200f}\u{ad}\u{feff}"

@@ -10,7 +10,7 @@ import server/scenarios {
 import ./book { Book }
 import ./book_file
 import ./main
-import ./samples { back, book_of, closed_site, closing_keys, fore, site, two_days }
+import ./samples { back, book_of, closed_site, closing_keys, fore, long_bed, site, two_days }
 import ./screens
 
 pub fn screen(program: HostProcess) -> Text {
@@ -591,5 +591,27 @@ test "a peg is saved with the book, and a file that also knows its name is refus
     third = start_command("book.json", has_terminal: true)
     expect third.wait_for_exit(5s) == 1 and read_file("book.json") == by_hand
     expect third.terminal_output().contains("P2 can't be both a known point and a peg.")
+  })
+}
+
+test "a page key and d delete the same row, together or apart, whatever becomes of the save"
+    with scenarios {
+  (first, page_key, deleted) = each(("", "\x1b[5~", 55), ("\x1b[H", "\x1b[6~", 9))
+  with_book(long_bed(), () => {
+    program = start()
+    match each("works", "slow", "fails") {
+      "slow" => set_disk_fault(:slow(200ms))
+      "fails" => write_file("book.json", book_file.encode(long_bed()) + " ")
+      else => {}
+    }
+
+    groups: List<Str> = [first, "t", "5", "\r", page_key, "d"]
+    if each(true, false) {
+      type_slowly(program, [groups.join("")])
+    } else {
+      type_slowly(program, groups)
+    }
+
+    press(program, "", "Row {deleted} deleted.")
   })
 }
