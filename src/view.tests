@@ -1,4 +1,4 @@
-import ./samples { back, book_of, channel_circuit }
+import ./samples { back, book_of, channel_circuit, mistyped }
 import ./screens { text_of }
 
 const home = "\x1b[H"
@@ -51,6 +51,10 @@ table Step      | keys: Str {
   help          | "?"
   up            | "\x1b[A"
   down          | "\x1b[B"
+  page_up       | "\x1b[5~"
+  page_down     | "\x1b[6~"
+  home          | "\x1b[H"
+  end           | "\x1b[F"
   right         | "\x1b[C"
   tab           | "\t"
   enter         | "\r"
@@ -78,4 +82,31 @@ test "a name may be in Khmer, and can't send commands to the terminal" {
   var screen = screens.open(book_of([back("\x1b[2J", 1500)]))
   text = screen.press("kប្រឡាយ\r20\r")
   expect screen.app.survey.book.known_heights.has("ប្រឡាយ") and not text.has('\x1b')
+}
+
+// What the screen hears of the save just before a key. A failure's reason has this many words.
+type SaveNews = nothing | saved | failed(words: u8)
+
+type StepsWithNews = List<(SaveNews, Step)> where it.size <= 8
+
+test "on any screen, the same keys select the same row and make the same book, whatever the saves do" (
+  steps: StepsWithNews,
+  columns: u8,
+  rows: u8,
+) {
+  set_time_limit(120s)
+  book = book_of(List.filled(6, mistyped().readings + channel_circuit(7)).join([]))
+  size = (20 + columns % 120, 40 - rows % 40)
+  var undisturbed = screens.open(book, size), screen = screens.open(book, size)
+  for (news, step) in steps + [(:nothing, :escape), (:nothing, :page_up), (:nothing, :delete)] {
+    match news {
+      :nothing => {}
+      :saved => screen.app.mark_saved()
+      :failed(words) => screen.app.mark_save_failed("long ".repeat(words))
+    }
+
+    _ = (undisturbed.press(step.keys), screen.press(step.keys))
+    expect screen.app.selected == undisturbed.app.selected
+    expect screen.app.survey.book == undisturbed.app.survey.book
+  }
 }
