@@ -32,6 +32,8 @@ None.
     arrows round, and changes no fall.
 15. If I changed the book, then as the program ends it's in its file, or I'm told that it isn't.
 16. Every reading on a channel's bed either counts for its flow, or is counted in its panel as left out.
+17. The same keys select the same row and make the same book, whatever becomes of its saves. Rule 7's
+    exceptions apply here too.
 
 ## Other rules
 - The tolerance is one number of millimeters for the whole book, whatever a circuit's length. A new
@@ -90,6 +92,8 @@ None.
   table is down to two lines, so the plot goes first, and then the last sentences.
 - The profile is that of the selected row's channel, or else the nearest one above. It's drawn at
   least five tolerances tall, so that noise doesn't look like a slope.
+- Page Up and Page Down go to the furthest row that fits in the table together with the selected one,
+  or else to the next row. The table is measured as it would be without NOT SAVED.
 - The table cuts names before numbers: a channel's first, and then a point's, from 12 columns down
   to 5. A number that still doesn't fit ends in an ellipsis.
 - Esc and a key that arrive together are those two keys, in a dialog, the help or the table. With `d`,

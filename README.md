@@ -189,7 +189,7 @@ The rest of saving is only tested too:
 - **Typing:** reading numbers and names, dropping invisible characters, the suggestions, which row is
   selected, and what change a dialog asks for, such as that an edit keeps its row's mark. Generated
   commands are compared with a plain model of the book, and with the same keys bunched differently in
-  time.
+  time or pressed while saves fail.
 - **Drawing:** the table, its warnings and its remarks on pegs, the count of flagged circuits, the
   plot, the gradient, the panel's two counts of what's left out, Saving…, NOT SAVED and all the wording.
   Generated circuits are read back off the screen and added up.

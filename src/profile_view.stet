@@ -11,40 +11,71 @@ import ./survey { Survey }
 // Below the table, the panel shares this many columns and rows with it.
 pub type Position = beside_table | below_table(columns: Size, rows: Size)
 
-const usual_percent: u8 = 45
-const borders = 2
+const usual_percent = 45
+
+// A panel has these across and down.
+pub const borders = 2
 
 // Its borders, its titles, and the selected row with a remark.
 const least_table_rows = borders + 3
 
-pub fn show(survey: Survey, name: Name, selected_row: Size, position: Position) {
-  tolerance = survey.book.tolerance
-  whole = channel.profile(survey, name)
-  sides = channel.sides(survey, selected_row)
-  var sentences = about_whole(whole, tolerance)
-  without_height = channel.count_without_height(survey, name)
-  if without_height > 0 { sentences.push(about_no_height(without_height)) }
-  if sides is some(found) {
-    sentences.push(about_side("Up to", found.distance, found.up_to))
-    sentences.push(about_side("Beyond", found.distance, found.beyond))
-  }
+const no_channel = Run {
+  text: "Give readings a distance along a channel, and its profile appears here.",
+  style: styles.muted,
+}
 
+pub fn show(survey: Survey, shown: Name?, selected_row: Size, position: Position) {
+  name = shown else return ui.panel(
+    "Channel",
+    width: :fill,
+    () => ui.text(no_channel.text, style: no_channel.style),
+  )
+  whole = channel.profile(survey, name)
+  sentences = sentences_for(survey, name, whole, selected_row)
   height: ui.Length = match position {
     :beside_table => :fill
-    :below_table(columns, rows) => height_to_fit(sentences, columns, rows)
+    :below_table(columns, rows) => :fixed(height_to_fit(sentences, columns, rows))
   }
 
   ui.panel("Channel {name} (c for the next)", width: :fill, height: height, () => {
     for sentence in sentences { ui.text(sentence.text, style: sentence.style) }
-    ui.canvas((edit frame) => plot.draw(edit frame, whole.points, tolerance, selected_row))
+    ui.canvas(
+      (edit frame) => plot.draw(edit frame, whole.points, survey.book.tolerance, selected_row)
+    )
   })
 }
 
+// How many rows `show` would take from the table.
+pub fn rows_taken(survey: Survey, shown: Name?, selected_row: Size, position: Position) -> Size {
+  :below_table(columns, rows) = position else return 0
+  name = shown else return height_of([no_channel], columns)
+  height_to_fit(
+    sentences_for(survey, name, channel.profile(survey, name), selected_row),
+    columns,
+    rows,
+  )
+}
+
 // Takes rows from the table, if the usual share is too few for these sentences and a plot.
-fn height_to_fit(sentences: [Run], columns: Size, rows: Size) -> ui.Length {
-  text_rows = sentences.sum(sentence => tui.wrap([sentence], max(columns - borders, 0)).size)
-  height = min(borders + text_rows + plot.least_rows, rows - least_table_rows)
-  if 100 * height > rows * usual_percent { :fixed(height) } else { :percent(usual_percent) }
+fn height_to_fit(sentences: [Run], columns: Size, rows: Size) -> Size {
+  needed = height_of(sentences, columns) + plot.least_rows
+  max(rows * usual_percent / 100, min(needed, rows - least_table_rows))
+}
+
+fn height_of(sentences: [Run], columns: Size) -> Size {
+  borders + sentences.sum(sentence => tui.wrap([sentence], max(columns - borders, 0)).size)
+}
+
+fn sentences_for(survey: Survey, name: Name, whole: Profile, selected_row: Size) -> List<Run> {
+  var sentences = about_whole(whole, survey.book.tolerance)
+  without_height = channel.count_without_height(survey, name)
+  if without_height > 0 { sentences.push(about_no_height(without_height)) }
+  if channel.sides(survey, selected_row) is some(found) {
+    sentences.push(about_side("Up to", found.distance, found.up_to))
+    sentences.push(about_side("Beyond", found.distance, found.beyond))
+  }
+
+  sentences
 }
 
 fn about_whole(whole: Profile, tolerance: Tolerance) -> List<Run> {

@@ -1,6 +1,6 @@
 // The table of readings, laid out like a page of a level book.
 import extra/term_ui as ui
-import extra/tui { Style }
+import extra/tui { Run, Style }
 import ./book { Sight }
 import ./closure { Closure }
 import ./lengths { meters, short_meters, signed }
@@ -27,6 +27,7 @@ data Cell { text: Text = "", ending: Text = "", style: Style = styles.plain }
 const widest_point_name = 12
 const column_gap = 1
 const scroll_bar = 1
+const title_rows = 1
 
 // Returns the row that's selected now.
 pub fn show(survey: Survey, selected: Size) -> Size {
@@ -41,13 +42,30 @@ pub fn show(survey: Survey, selected: Size) -> Size {
     draw_row(widths, column => Cell { text: column.title, style: styles.strong })
     now_selected = ui.list("readings", count, selected, row => {
       draw_row(widths, column => cell(survey, row, column))
-      if peg_remark(survey, row) is some(note) { draw_note(widths[0], note) }
-      if check_warning(survey, row) is some(note) { draw_note(widths[0], note) }
-      if remark(survey, row) is some(note) { draw_note(widths[0], note) }
+      for note in notes(survey, row) { draw_note(widths[0], note) }
     })
   })
 
   now_selected
+}
+
+// The furthest row that fits with the selected one in a table of this size, or else the next.
+// `step` is -1 to go up, and 1 to go down.
+pub fn row_a_page_away(survey: Survey, selected: Size, step: Int, columns: Int, rows: Int) -> Size {
+  var row = selected, rows_left = rows - title_rows
+  while 0 <= row + step < survey.book.readings.size {
+    rows_left -= height_of(survey, row, columns)
+    if row != selected and height_of(survey, row + step, columns) > rows_left { break }
+    row += step
+  }
+
+  row
+}
+
+fn height_of(survey: Survey, row: Size, columns: Int) -> Size {
+  widest_number = "{survey.book.readings.size}".size
+  room = max(columns - scroll_bar - widest_number, 0)
+  1 + notes(survey, row).sum(note => tui.wrap([note], room).size)
 }
 
 // The Channel column only needs room for its distances.
@@ -95,10 +113,10 @@ fn draw_cell(shown: Cell, align: ui.Align, width: ui.Length) {
   })
 }
 
-fn draw_note(indent: ui.Length, note: Cell) {
+fn draw_note(indent: ui.Length, note: Run) {
   ui.row(() => {
     ui.label("", width: indent)
-    ui.text(" └ {note.text}", style: note.style, width: :fill)
+    ui.text(note.text, style: note.style, width: :fill)
   })
 }
 
@@ -147,6 +165,12 @@ table column_for(sight: Sight) -> Column {
   :backsight    => :back
   :intermediate => :inter
   :foresight    => :fore
+}
+
+fn notes(survey: Survey, row: Size) -> List<Run> {
+  [peg_remark(survey, row), check_warning(survey, row), remark(survey, row)].filter_map(
+    found => found.map(note => Run { text: " └ {note.text}", style: note.style })
+  )
 }
 
 // What's written under a marked row, or a backsight that starts a circuit from one.

@@ -6,7 +6,7 @@ import ./book { Sight }
 import ./form_view
 import ./forms { KnownPointForm }
 import ./help_view
-import ./profile_view
+import ./profile_view { Position, borders }
 import ./styles
 import ./survey { Survey }
 import ./table_view
@@ -25,9 +25,14 @@ pub fn show(edit app: App) {
   })
 
   heading(app.survey)
-  ui.with_size((columns, rows) => table_and_profile(edit app, columns, rows))
+  ui.with_size((columns, rows) => {
+    page_keys(edit app, columns, rows)
+    ui.with_size(
+      (_, rows_left) => table_and_profile(edit app, profile_position(columns, rows_left))
+    )
+    if app.save_state is :failed(reason) { ui.text("NOT SAVED: {reason}", style: styles.alarm) }
+  })
 
-  if app.save_state is :failed(reason) { ui.text("NOT SAVED: {reason}", style: styles.alarm) }
   ui.row(gap: 1, () => {
     ui.label(app.notice, width: :fill)
     if app.save_state is :pending { ui.label("Saving…", style: styles.muted) }
@@ -61,15 +66,36 @@ fn intercept_alt(edit app: App, event: Event) -> Bool {
   }
 }
 
-fn table_and_profile(edit app: App, columns: Size, rows: Size) {
-  if columns >= wide_screen {
+// The list's own page keys go by the rows in view, so they would select another row once NOT SAVED
+// took some. These go by all the room that there is, and an overlay's shortcuts come first.
+fn page_keys(edit app: App, columns: Size, rows: Size) {
+  ui.overlay(:top_left, () => {
+    if ui.is_pressed(:page_up) { turn_page(edit app, -1, columns, rows) }
+    if ui.is_pressed(:page_down) { turn_page(edit app, 1, columns, rows) }
+  })
+}
+
+fn turn_page(edit app: App, step: Int, columns: Size, rows: Size) {
+  position = profile_position(columns, rows)
+  taken = profile_view.rows_taken(app.survey, app.shown_channel(), app.selected, position)
+  width = (if position is :beside_table { table_width } else { columns }) - borders
+  height = rows - taken - borders
+  app.select(table_view.row_a_page_away(app.survey, app.selected, step, width, height))
+}
+
+fn profile_position(columns: Size, rows: Size) -> Position {
+  if columns >= wide_screen { :beside_table } else { :below_table(columns, rows) }
+}
+
+fn table_and_profile(edit app: App, position: Position) {
+  if position is :beside_table {
     ui.row(height: :fill, () => {
       readings(edit app, width: :fixed(table_width))
-      profile(app, :beside_table)
+      profile_view.show(app.survey, app.shown_channel(), app.selected, position)
     })
   } else {
     readings(edit app, width: :fill)
-    profile(app, :below_table(columns, rows))
+    profile_view.show(app.survey, app.shown_channel(), app.selected, position)
   }
 }
 
@@ -78,21 +104,6 @@ fn readings(edit app: App, width: ui.Length) {
     if app.survey.book.readings.is_empty() { return ui.text(first_steps(app.survey)) }
     app.select(table_view.show(app.survey, app.selected))
   })
-}
-
-fn profile(app: App, position: profile_view.Position) {
-  if app.shown_channel() is some(name) {
-    return profile_view.show(app.survey, name, app.selected, position)
-  }
-
-  ui.panel(
-    "Channel",
-    width: :fill,
-    () => ui.text(
-      "Give readings a distance along a channel, and its profile appears here.",
-      style: styles.muted,
-    ),
-  )
 }
 
 table keys_for(sight: Sight) -> (Char, Char, Str) {
