@@ -3,11 +3,12 @@ import ./channel
 import ./lengths { Millimeters }
 import ./samples {
   Padding, Slips, Word, with_slips, back, book_of, channel_circuit, closing_keys, fore, inter,
-  on_bed, site,
+  mistyped, on_bed, site,
 }
 import ./screens
 
 const up = "\x1b[A"
+const left = "\x1b[D"
 const right = "\x1b[C"
 const shift_tab = "\x1b[Z"
 const clear = "\x15"
@@ -216,4 +217,23 @@ test "a name that's typed is what can be seen of it" (
 test "Alt and an arrow doesn't go by words in a field" {
   var screen = screens.open(Book {})
   expect screen.press("kGate two\x1b[1;3Ds\r20\r").contains("Known: Gate twos 20.000")
+}
+
+test "Enter on the row of sights keeps the kind that's picked, and goes on to Point" {
+  var screen = screens.open(mistyped())
+  _ = screen.press("e{shift_tab}{left}\r")
+  expect screen.session.focused_name() == "point"
+  _ = screen.press("\r\r\r")
+  expect screen.app.survey.book.readings[6] == inter("BM1", 1200) and screen.app.dialog is none
+}
+
+test "a click on a kind picks it and puts the cursor in Point, and what's typed stays" {
+  var screen = screens.open(mistyped())
+  sight = each(Sight.all)
+  (before, after) = each(("", "BM1\r1.500\r\r"), ("BM\r1.5", "1\r00\r\r"))
+  page = screen.press("i" + before)
+  (_, row) = screens.place_of(page, "backsight  ")
+  screen.click(screens.place_of(page.lines()[row], sight.name).0, row)
+  _ = screen.press(after)
+  expect screen.app.survey.book.readings.get(7) == Reading { sight, point: "BM1", staff: 1500 }
 }

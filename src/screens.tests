@@ -25,6 +25,18 @@ pub fn Screen.press(edit self, keys: Str) -> Text {
 // Selects the row that has this number in the table.
 pub fn Screen.go_to(edit self, number: Size) { _ = @press("\x1b[H" + "\x1b[B".repeat(number - 1)) }
 
+// Presses and releases the left button. Columns and rows count from 0.
+pub fn Screen.click(edit self, column: Int, row: Int) {
+  place = "\x1b[<0;{column + 1};{row + 1}"
+  _ = @press("{place}M{place}m")
+}
+
+// Returns the column and the row of this text's first letter.
+pub fn place_of(page: Str, text: Str) -> (Int, Int) {
+  row = page.lines().find_where(line => line.contains(text)) else panic("no {text}: {page}")
+  (page.lines()[row].cut_text(text).0.char_count(), row)
+}
+
 pub fn text_of(book: Book, size: (Int, Int) = (80, 24)) -> Text {
   var screen = open(book, size)
   screen.press("")
