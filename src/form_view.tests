@@ -237,3 +237,26 @@ test "a click on a kind picks it and puts the cursor in Point, and what's typed 
   _ = screen.press(after)
   expect screen.app.survey.book.readings.get(7) == Reading { sight, point: "BM1", staff: 1500 }
 }
+
+test "wherever the cursor is in any dialog, Enter goes on, finishes or says why it can't" {
+  var screen = screens.open(site(), (60, 12))
+  _ = screen.press(each("I", "e", "k", "t") + "\t".repeat(each(0..5)))
+  before = screen.session.focused_name()
+  _ = screen.press("\r")
+  if screen.app.dialog is some(dialog) and dialog.complaint is none {
+    expect screen.session.focused_name() != before
+  }
+}
+
+test "wherever I click in any dialog, what I type next goes into a field" {
+  set_time_limit(120s)
+  var screen = screens.open(site(), (60, 12))
+  _ = screen.press(each("I", "e", "k", "t"))
+  for row in 0..12 {
+    for column in 0..60 {
+      screen.click(column, row)
+      expect screen.press("§").contains("§")
+      _ = screen.press("\x7f")
+    }
+  }
+}
