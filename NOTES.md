@@ -71,6 +71,8 @@ None.
   refused.
 - A blank Point is only filled in for a backsight: with the foresight's point just above it, or else
   the only known one. A blank Channel is the nearest one above.
+- Enter or a click on a dialog's row of sights goes on to Point, and what's typed stays. A click on a kind
+  picks it too.
 - A channel's two ends decide its flow, and not a line fitted through all its points.
 - Only corrected heights count for the flow. Those of an open or flagged circuit may be wrong by any
   amount.

@@ -38,9 +38,7 @@ fn title_of(form: Form) -> Text {
 
 // Returns true at Enter in the last field.
 fn reading_fields(edit form: ReadingForm, book: Book) -> Bool {
-  var sight: Size = Int(form.sight)
-  ui.tabs(Field.sight.name, Sight.all.map(each => each.name), edit sight)
-  form.sight = Sight.all[sight]
+  if pick_sight(edit form.sight) { ui.focus(Field.point.name) }
 
   ui.autofocus(Field.point.name)
   if input(:point, edit form.point, hint: form.suggested_point(book) else "") {
@@ -53,6 +51,30 @@ fn reading_fields(edit form: ReadingForm, book: Book) -> Bool {
 
   if is_entered { ui.focus(Field.channel.name) }
   input(:channel, edit form.channel, hint: form.suggested_channel(book) else "")
+}
+
+// Returns true at Enter or a click. `ui.tabs` wouldn't tell of a click on the kind that's picked.
+fn pick_sight(edit picked: Sight) -> Bool {
+  var is_done = false
+  ui.control(Field.sight.name, has_focus => {
+    highlight = if has_focus { ui.theme().selection } else { ui.theme().inactive_selection }
+    ui.row(
+      gap: 1,
+      () => for sight in Sight.all {
+        ui.row(() => {
+          ui.label(" {sight.name} ", style: if sight == picked { highlight } else { styles.plain })
+          if ui.is_clicked() { (picked, is_done) = (sight, true) }
+        })
+      },
+    )
+
+    if ui.is_pressed(:left) { picked = Sight.all.get(Int(picked) - 1) else picked }
+    if ui.is_pressed(:right) { picked = Sight.all.get(Int(picked) + 1) else picked }
+    if ui.is_pressed(:enter) { is_done = true }
+    if ui.is_clicked() { is_done = true }
+  })
+
+  is_done
 }
 
 // Returns true at Enter in the last field.

@@ -260,3 +260,21 @@ test "wherever I click in any dialog, what I type next goes into a field" {
     }
   }
 }
+
+test "the arrows pick a kind and stop at the ends, and a click beside the kinds picks none" {
+  var screen = screens.open(site())
+  _ = screen.press("i{shift_tab}")
+  for (key, kind) in [
+    (left, "backsight"),
+    (left, "backsight"),
+    (right, "intermediate"),
+    (right, "foresight"),
+    (right, "foresight"),
+  ] {
+    expect screen.press(key).contains("New {kind}")
+    expect ui.highlighted_text(screen.frame()).lines() == [kind, "○"]
+  }
+
+  screen.click(60, screens.place_of(screen.press(""), "backsight  ").1)
+  expect screen.press("").contains("New foresight") and screen.session.focused_name() == "point"
+}
