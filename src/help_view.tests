@@ -1,0 +1,31 @@
+import ./samples { site }
+import ./screens { inside_borders }
+
+fn help_lines() -> List<Text> {
+  var screen = screens.open(site())
+  lines = screen.press("?").lines()
+  top = lines.find_where(line => line.contains("Keys and columns")) else panic("there's no help")
+  end = lines.find_where(line => line.contains("Esc close")) else panic("the help is cut short")
+  lines[top + 1..end].map(line => inside_borders(line.char_list()[2..78].map(c => "{c}").join("")))
+}
+
+test "at 80 by 24 the help has all its lines, and says what B, I and F do" {
+  expect help_lines() == [
+    "k      Add, change or remove a point whose height is known.",
+    "b      Backsight: the first reading from an instrument position, on a",
+    "known point or on the last foresight's.",
+    "i      Intermediate: any other point that's read from there.",
+    "f      Foresight: the last reading before the instrument moves. On a",
+    "known point, it closes the circuit.",
+    "p      Mark or unmark a foresight as a peg that later circuits can use.",
+    "B I F  Like b, i and f, but above the selected row and not at the end.",
+    "↑ ↓    Select a row. So do Page Up, Page Down, Home and End.",
+    "e d u  Edit the row, delete it, or undo the last change.",
+    "t      Set the team's tolerance.",
+    "c      Show the next channel.",
+    "q      Quit. The book is saved as you go.",
+    "Scope  The telescope's height at this position.",
+    "mm     This position's share of the correction. A corrected height takes",
+    "its own position's share and all the earlier ones.",
+  ]
+}
