@@ -29,3 +29,28 @@ test "at 80 by 24 the help has all its lines, and says what B, I and F do" {
     "its own position's share and all the earlier ones.",
   ]
 }
+
+const readme: [u8] = embed "../README.md"
+
+test "every letter that does something has its own words in the help, and is in README.md" {
+  var screen = screens.open(site())
+  _ = screen.press("")
+  var letters = List<Text>()
+  for event in screen.session.active_events() {
+    if event is :key(:char(letter), :plain) and letter != '?' { letters.push("{letter}") }
+  }
+
+  expect letters.has("b") and letters.has("B")
+  for letter in letters {
+    (_, meaning) =
+      entries.first_where(entry => entry.0.words().has(letter)) else panic("no help for {letter}")
+
+    // A capital goes with its small letter, wherever that one's line is.
+    small = letter.lower_ascii()
+    if small != letter {
+      expect meaning.words().any(word => word.trim_suffix(",") == small)
+    }
+
+    expect readme.contains("`{letter}`")
+  }
+}
