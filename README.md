@@ -41,6 +41,9 @@ height takes its own position's share and all the earlier ones.
 An intermediate sight on a known point is a check. If it's out by more than the tolerance, a warning
 under its row says so: `Check: 397 mm above the known height.`
 
+To put in a missed reading, select the row that should follow it and press `B`, `I` or `F`. They're like
+`b`, `i` and `f`, but add it above the selected row and not at the end.
+
 `t` sets the tolerance, `e` edits a row, `d` deletes one, `u` undoes, `c` shows the next channel,
 `?` explains the rest and `q` quits. NOTES.md has the finer rules.
 

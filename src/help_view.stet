@@ -15,7 +15,7 @@ const entries = [
     "Foresight: the last reading before the instrument moves. On a known point, it closes the circuit.",
   ),
   ("p", "Mark or unmark a foresight as a peg that later circuits can use."),
-  ("B I F", "The same, but above the selected row and not at the end."),
+  ("B I F", "Like b, i and f, but above the selected row and not at the end."),
   ("↑ ↓", "Select a row. So do Page Up, Page Down, Home and End."),
   ("e d u", "Edit the row, delete it, or undo the last change."),
   ("t", "Set the team's tolerance."),
