@@ -183,6 +183,11 @@ fn select_on_long_bed() {
   ])
   taken = Clock.monotonic() - pressed
   if taken > 1s { panic("the two sides took {taken} to appear") }
+
+  play(terminal, edit screen, [
+    ("\x1b[He\x15bm1\r\r\r", "99,998 readings have no height, and are left out of the flow."),
+    ("u\x1b[6~d", "Row 9 deleted."),
+  ])
   quit(child, terminal)
 }
 
