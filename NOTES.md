@@ -1,7 +1,8 @@
 # Notes
 
 ## Open questions
-None.
+- If the last save is refused, but another program has put an equal book in the file, laid out in its own
+  way, should that count as saved? For now it doesn't: the book is copied and printed, with exit code 1.
 
 ## Rules that always hold
 1. Every height follows from a known point and my readings, and passes through a peg only at that
@@ -112,8 +113,6 @@ None.
   finished dialog, mark or delete is a change, even if it's undone. The file has the book if it would
   open as that book, however it's laid out. If it's missing, the book is saved again. Anything else, or a
   file that can't be read, is left alone and counts as a failed last save.
-- A book whose last save is refused ends as unsaved, even if another program has put an equal book in
-  the file, laid out in its own way.
 - Before the book is printed, a last save that fails is copied to `levelbook-rescue` in the folder that
   HOME names, however the program was told to stop. For `card/site.json` it's `1-site.json`, or the lowest
   number whose name nothing has. The message names the copy, or says that none could be made.
