@@ -6,108 +6,81 @@ import system
 import tasks
 import unix { SignalKind }
 import server/scenarios {
-  HostProcess, main_host, power_loss, read_file, set_disk_fault, start_command, write_file,
+  HostProcess, main_host, power_loss, read_file, set_disk_fault, write_file,
 }
 import ./book { Book }
 import ./book_file
-import ./main
+import ./machine {
+  Stop, all_files, book_path, copy_path, has_printed, is_home_untouched, press, rescue_folder,
+  saved_book, start, with_book, write_book,
+}
 import ./samples { book_of, closed_site, closing_keys, mistyped, site, two_days }
 import ./screens
-import ./sessions { Stop, press }
-
-const folder = "/home/ann/levelbook-rescue"
-
-fn with_card(scene: fn()) {
-  scenarios.run(main.main, autostart: false, settings: ["HOME=/home/ann"], () => {
-    write_file("/home/ann/diary.txt", "Rain.")
-    write_file("card/site.json", book_file.encode(site()))
-    scene()
-  })
-}
-
-fn open(path: Str) -> HostProcess {
-  program = start_command(path, has_terminal: true)
-  press(program, "", "Level book")
-  program
-}
 
 fn rename(from: Path, to: Path) { main_host().run_function(() => io.rename(from, to)) }
 
-fn book_in(path: Str) -> Book {
-  json.decode<Book>(read_file(path) else panic("there's no {path}"))
-}
-
-fn is_home_untouched() -> Bool {
-  main_host().run_function(() => io.list_names("/home/ann")) == ["diary.txt"]
-}
-
-fn has_printed(program: HostProcess, book: Book) -> Bool {
-  program.terminal_output().contains(json.encode(book))
-}
-
 test "a book whose folder has gone is copied to the home folder, under the next free number"
     with scenarios {
-  with_card(() => {
-    first = open("card/site.json")
+  with_book(site(), () => {
+    first = start()
     rename("card", "pulled")
     press(first, closing_keys, "NOT SAVED")
     first.signal(:hup)
-    expect first.wait_for_exit(5s) == 1 and book_in("pulled/site.json") == site()
-    expect book_in("{folder}/1-site.json") == closed_site()
-    press(open("{folder}/1-site.json"), "", "Closing error +3 mm")
+    expect first.wait_for_exit(5s) == 1 and saved_book("pulled/site.json") == site()
+    expect saved_book(copy_path(1)) == closed_site()
+    press(start(copy_path(1)), "", "Closing error +3 mm")
 
     rename("pulled", "card")
-    second = open("card/site.json")
+    second = start()
     rename("card", "pulled")
     press(second, "t7\r" + closing_keys, "NOT SAVED")
     second.type_text("q")
     entered = Book { ..closed_site(), tolerance: 7 }
     expect second.wait_for_exit(5s) == 1 and has_printed(second, entered)
-    expect second.terminal_output().contains("{folder}/2-site.json")
-    expect book_in("{folder}/2-site.json") == entered
-    expect book_in("{folder}/1-site.json") == closed_site()
+    expect second.terminal_output().contains(copy_path(2))
+    expect saved_book(copy_path(2)) == entered
+    expect saved_book(copy_path(1)) == closed_site()
   })
 }
 
 test "a copy and a printed book keep the pegs" with scenarios {
-  with_card(() => {
-    write_file("card/site.json", book_file.encode(two_days()))
-    program = open("card/site.json")
+  with_book(two_days(), () => {
+    program = start()
     rename("card", "pulled")
     press(program, "t7\r", "NOT SAVED")
     program.type_text("q")
     entered = Book { ..two_days(), tolerance: 7 }
     expect program.wait_for_exit(5s) == 1 and has_printed(program, entered)
-    expect book_in("{folder}/1-site.json") == entered
+    expect saved_book(copy_path(1)) == entered
   })
 }
 
 test "a book that another program has changed is copied, unless a file has the folder's name"
     with scenarios {
-  with_card(() => {
+  with_book(site(), () => {
     is_blocked = each(false, true)
-    if is_blocked { write_file(folder, "Mine.") }
-    program = open("card/site.json")
-    write_file("card/site.json", book_file.encode(book_of([])))
+    if is_blocked { write_file(rescue_folder, "Mine.") }
+    program = start()
+    write_book(book_of([]))
     program.type_text(closing_keys + "q")
     expect program.wait_for_exit(5s) == 1 and has_printed(program, closed_site())
-    expect book_in("card/site.json") == book_of([])
+    expect saved_book() == book_of([])
     expect program.terminal_output().contains("no copy could be made") == is_blocked
     if is_blocked {
-      expect read_file(folder) == "Mine."
+      expect read_file(rescue_folder) == "Mine."
     } else {
-      expect book_in("{folder}/1-site.json") == closed_site()
+      expect saved_book(copy_path(1)) == closed_site()
     }
   })
 }
 
 test "a run that saves its book, even at a second try, makes nothing in the home folder"
     with scenarios {
-  with_card(() => {
-    program = open("card/site.json")
+  with_book(site(), () => {
+    program = start()
     if each(false, true) { main_host().edit_disk(disk => disk.failing_changes = [0]) }
     program.type_text(closing_keys + "q")
-    expect program.wait_for_exit(5s) == 0 and book_in("card/site.json") == closed_site()
+    expect program.wait_for_exit(5s) == 0 and saved_book() == closed_site()
     expect is_home_untouched()
   })
 }
@@ -118,10 +91,10 @@ type Mishap = card_pulled | changed_elsewhere | file_denied | file_is_folder
 fn Mishap.cause(self) {
   match self {
     :card_pulled => rename("card", "pulled")
-    :changed_elsewhere => write_file("card/site.json", "Theirs.")
-    :file_denied => main_host().edit_disk(disk => disk.denied.push("card/site.json"))
+    :changed_elsewhere => write_file(book_path, "Theirs.")
+    :file_denied => main_host().edit_disk(disk => disk.denied.push(book_path))
     :file_is_folder => {
-      rename("card/site.json", "card/old.json")
+      rename(book_path, "card/old.json")
       write_file("card/site.json/inside", "Theirs.")
     }
   }
@@ -132,9 +105,9 @@ type Occupant = nothing | file | empty_file | subfolder | broken_link | link_to_
 
 fn Occupant.take_number(self, number: Int) {
   if self is :nothing { return }
-  path = system.any_path("{folder}/{number}-site.json")
+  path = system.any_path(copy_path(number))
   main_host().run_function(() => {
-    io.make_folders(system.any_path(folder))
+    io.make_folders(system.any_path(rescue_folder))
     match self {
       :nothing => {}
       :file => io.save(path, "Earlier.")
@@ -148,20 +121,18 @@ fn Occupant.take_number(self, number: Int) {
 
 type Occupants = List<Occupant> where it.size <= 3
 
-fn all_files() -> Map<Text, List<u8>> { main_host().edit_disk(disk => copy disk.files) }
-
 test "however the last save fails and the program is stopped, one new file has the whole book" (
   mishap: Mishap,
   stop: Stop,
   waits_for_warning: Bool,
   occupants: Occupants,
 ) with scenarios {
-  with_card(() => {
+  with_book(site(), () => {
     for index, occupant in occupants { occupant.take_number(index + 1) }
     free = occupants.find(:nothing) else occupants.size
-    path = "{folder}/{free + 1}-site.json"
+    path = copy_path(free + 1)
 
-    program = open("card/site.json")
+    program = start()
     mishap.cause()
     var expected = all_files()
     expected[path] = book_file.encode(closed_site()).into_bytes()
@@ -173,33 +144,33 @@ test "however the last save fails and the program is stopped, one new file has t
     expect has_printed(program, closed_site()) and program.terminal_output().contains(path)
 
     power_loss()
-    expect book_in(path) == closed_site()
+    expect saved_book(path) == closed_site()
   })
 }
 
 test "a save that's under way at q and fails makes no copy, if the last try works" with scenarios {
-  with_card(() => {
-    program = open("card/site.json")
-    set_disk_fault(:stalled("card/site.json"))
+  with_book(site(), () => {
+    program = start()
+    set_disk_fault(:stalled(book_path))
     press(program, "t7\r", "Saving…")
     program.type_text("q")
     _ = tasks.sleep(300ms)
     main_host().edit_disk(disk => disk.failing_changes = [0])
     set_disk_fault(:ok)
-    expect program.wait_for_exit(1s) == 0 and book_in("card/site.json").tolerance == 7
+    expect program.wait_for_exit(1s) == 0 and saved_book().tolerance == 7
     expect is_home_untouched()
   })
 }
 
 test "a save that was given up makes no copy, even if an earlier one had failed" with scenarios {
-  with_card(() => {
-    program = open("card/site.json")
+  with_book(site(), () => {
+    program = start()
     if each(false, true) {
       main_host().edit_disk(disk => disk.failing_changes = [0])
       press(program, closing_keys, "NOT SAVED")
-      set_disk_fault(:stalled("card/site.json"))
+      set_disk_fault(:stalled(book_path))
     } else {
-      set_disk_fault(:stalled("card/site.json"))
+      set_disk_fault(:stalled(book_path))
       program.type_text(closing_keys)
     }
 
@@ -211,8 +182,8 @@ test "a save that was given up makes no copy, even if an earlier one had failed"
 }
 
 test "a slow copy is announced and waited for, and only Ctrl-C gives it up" with scenarios {
-  with_card(() => {
-    program = open("card/site.json")
+  with_book(site(), () => {
+    program = start()
     rename("card", "pulled")
     before = all_files()
     set_disk_fault(:stalled("/home/ann"))
@@ -227,7 +198,7 @@ test "a slow copy is announced and waited for, and only Ctrl-C gives it up" with
     } else {
       expect program.wait_for_exit(1h) is none
       set_disk_fault(:ok)
-      expect program.wait_for_exit(1s) == 1 and book_in("{folder}/1-site.json") == closed_site()
+      expect program.wait_for_exit(1s) == 1 and saved_book(copy_path(1)) == closed_site()
     }
 
     expect has_printed(program, closed_site())
@@ -235,8 +206,8 @@ test "a slow copy is announced and waited for, and only Ctrl-C gives it up" with
 }
 
 test "programs that all fail at once each get a copy of their own" with scenarios {
-  with_card(() => {
-    programs = List.filled_by(3, _ => open("card/site.json"))
+  with_book(site(), () => {
+    programs = List.filled_by(3, _ => start())
     rename("card", "pulled")
     for index, program in programs { press(program, "t{index}\r", "NOT SAVED") }
     set_disk_fault(:slow(100ms))
@@ -245,18 +216,18 @@ test "programs that all fail at once each get a copy of their own" with scenario
 
     for index, program in programs {
       own = List
-        .filled_by(3, at => "{folder}/{at + 1}-site.json")
+        .filled_by(3, at => copy_path(at + 1))
         .first_where(path => program.terminal_output().contains(path))
-      expect own is some(path) and book_in(path) == Book { ..site(), tolerance: index }
+      expect own is some(path) and saved_book(path) == Book { ..site(), tolerance: index }
     }
   })
 }
 
 test "whatever fails during a copy, it's whole or absent, and it's there if it's named"
     with scenarios {
-  with_card(() => {
-    write_file("{folder}/1-site.json", "Earlier.")
-    program = open("card/site.json")
+  with_book(site(), () => {
+    write_file(copy_path(1), "Earlier.")
+    program = start()
     rename("card", "pulled")
     press(program, closing_keys, "NOT SAVED")
     simulate(() => {
@@ -265,27 +236,27 @@ test "whatever fails during a copy, it's whole or absent, and it's there if it's
     })
 
     power_loss()
-    path = "{folder}/2-site.json"
-    expect read_file("{folder}/1-site.json") == "Earlier."
+    path = copy_path(2)
+    expect read_file(copy_path(1)) == "Earlier."
     if read_file(path) is not none or program.terminal_output().contains("there's a copy") {
-      expect book_in(path) == closed_site()
+      expect saved_book(path) == closed_site()
     }
   })
 }
 
 test "a name with no room for the number loses its start" with scenarios {
-  with_card(() => {
-    program = open("card/{"ក".repeat(83)}.json")
+  with_book(site(), () => {
+    program = start("card/{"ក".repeat(83)}.json")
     rename("card", "pulled")
     program.type_text("t7\rq")
     expect program.wait_for_exit(5s) == 1
-    expect book_in("{folder}/1-{"ក".repeat(82)}.json") == Book { tolerance: 7 }
+    expect saved_book("{rescue_folder}/1-{"ក".repeat(82)}.json") == Book { tolerance: 7 }
   })
 }
 
 test "with no home folder, nothing is written and the book is still printed" with scenarios {
-  with_card(() => {
-    program = open("HOME={each("", "/home/bob")} card/site.json")
+  with_book(site(), () => {
+    program = start("HOME={each("", "/home/bob")} card/site.json")
     rename("card", "pulled")
     before = all_files()
     program.type_text(closing_keys + "q")
@@ -298,59 +269,57 @@ fn remove(path: Path) { main_host().run_function(() => io.remove_tree(path)) }
 
 fn six_rows() -> Book { Book { ..mistyped(), readings: mistyped().readings[..6] } }
 
-// Opens a book of seven rows, deletes the last and lets that be saved.
+// Opens `mistyped`, deletes the last of its seven rows and lets that be saved.
 fn delete_a_row() -> HostProcess {
-  write_file("card/site.json", book_file.encode(mistyped()))
-  program = open("card/site.json")
+  program = start()
   press(program, "d", "Row 7 deleted.")
   _ = tasks.sleep(1s)
-  expect book_in("card/site.json") == six_rows()
+  expect saved_book() == six_rows()
   program
 }
 
 test "if an older file is put back after the last save, it's left alone and the book is copied"
     with scenarios {
-  with_card(() => {
+  with_book(mistyped(), () => {
     program = delete_a_row()
-    write_file("card/site.json", book_file.encode(mistyped()))
+    write_book(mistyped())
     each(Stop.quit, Stop.terminate).send_to(program)
     expect program.wait_for_exit(5s) == 1 and has_printed(program, six_rows())
-    expect program.terminal_output().contains("{folder}/1-site.json")
-    expect book_in("{folder}/1-site.json") == six_rows() and book_in("card/site.json") == mistyped()
+    expect program.terminal_output().contains(copy_path(1))
+    expect saved_book(copy_path(1)) == six_rows() and saved_book() == mistyped()
   })
 }
 
 test "a file that's removed after the last save is saved again" with scenarios {
-  with_card(() => {
+  with_book(mistyped(), () => {
     program = delete_a_row()
-    remove("card/site.json")
+    remove(book_path)
     program.type_text("q")
     expect program.wait_for_exit(5s) == 0 and is_home_untouched()
-    expect read_file("card/site.json") == book_file.encode(six_rows())
+    expect read_file(book_path) == book_file.encode(six_rows())
   })
 }
 
 test "a folder that's removed after the last save isn't made again, and the book is copied"
     with scenarios {
-  with_card(() => {
+  with_book(mistyped(), () => {
     program = delete_a_row()
     remove("card")
     program.type_text("q")
     expect program.wait_for_exit(5s) == 1 and has_printed(program, six_rows())
-    expect program.terminal_output().contains("{folder}/1-site.json")
-    expect book_in("{folder}/1-site.json") == six_rows()
+    expect program.terminal_output().contains(copy_path(1))
+    expect saved_book(copy_path(1)) == six_rows()
     expect not main_host().run_function(() => io.exists("card"))
   })
 }
 
 test "a run that changed nothing doesn't bring a removed file back" with scenarios {
-  with_card(() => {
-    write_file("card/site.json", book_file.encode(mistyped()))
-    program = open("card/site.json")
-    remove("card/site.json")
+  with_book(mistyped(), () => {
+    program = start()
+    remove(book_path)
     program.type_text("q")
     expect program.wait_for_exit(5s) == 0
-    expect read_file("card/site.json") is none and is_home_untouched()
+    expect read_file(book_path) is none and is_home_untouched()
   })
 }
 
@@ -368,17 +337,17 @@ type Meddling =
 
 fn Meddling.cause(self, shown: Book) {
   main_host().edit_disk(disk => disk.denied.clear())
-  if self is not :deny { remove("card/site.json") }
+  if self is not :deny { remove(book_path) }
   match self {
-    :put_back => write_file("card/site.json", book_file.encode(site()))
-    :add_reading => write_file("card/site.json", book_file.encode(Book {
+    :put_back => write_book(site())
+    :add_reading => write_file(book_path, book_file.encode(Book {
       ..shown,
       readings: shown.readings + site().readings,
     }))
-    :respell => write_file("card/site.json", json.encode(shown).replace("BM1", " BM1"))
-    :scribble => write_file("card/site.json", "Theirs.")
-    :empty => write_file("card/site.json", "")
-    :deny => main_host().edit_disk(disk => disk.denied.push("card/site.json"))
+    :respell => write_file(book_path, json.encode(shown).replace("BM1", " BM1"))
+    :scribble => write_file(book_path, "Theirs.")
+    :empty => write_file(book_path, "")
+    :deny => main_host().edit_disk(disk => disk.denied.push(book_path))
     :make_folder => write_file("card/site.json/inside", "Theirs.")
     :remove_file => {}
     :remove_folder => remove("card")
@@ -397,7 +366,7 @@ type Happenings = List<Happening> where it.size <= 5
 
 // The book that the next run would open.
 fn book_on_card() -> Book? {
-  var found = try json.try_decode<Book>(try read_file("card/site.json"))
+  var found = try json.try_decode<Book>(try read_file(book_path))
   found.clean_names()
   found
 }
@@ -406,8 +375,8 @@ test "whatever befalls the file and whenever, a changed book ends up in it, or e
   happenings: Happenings,
   stop: Stop,
 ) with scenarios {
-  with_card(() => {
-    program = open("card/site.json")
+  with_book(site(), () => {
+    program = start()
     var with_no_disk = screens.open(site(), (60, 12)), is_changed = false
     for happening in happenings {
       match happening {
@@ -430,8 +399,8 @@ test "whatever befalls the file and whenever, a changed book ends up in it, or e
     if not is_changed {
       expect exit_code == stop.exit_code and all_files() == before
     } else if exit_code == 1 {
-      expect has_printed(program, shown) and book_in("{folder}/1-site.json") == shown
-      expect all_files().get("card/site.json") == before.get("card/site.json")
+      expect has_printed(program, shown) and saved_book(copy_path(1)) == shown
+      expect all_files().get(book_path) == before.get(book_path)
     } else {
       expect exit_code == stop.exit_code and book_on_card() == shown and is_home_untouched()
     }
@@ -440,7 +409,7 @@ test "whatever befalls the file and whenever, a changed book ends up in it, or e
 
 test "however it's stopped, the file that it finds after the last save decides how it ends"
     with scenarios {
-  with_card(() => {
+  with_book(mistyped(), () => {
     program = delete_a_row()
     (meddling, stop) = (each(Meddling.all), each(Stop.all))
     meddling.cause(six_rows())
@@ -449,12 +418,12 @@ test "however it's stopped, the file that it finds after the last save decides h
 
     contents = book_file.encode(six_rows()).into_bytes()
     if meddling is :respell | :remove_file {
-      if meddling is :remove_file { expected["card/site.json"] = contents }
+      if meddling is :remove_file { expected[book_path] = contents }
       expect program.wait_for_exit(5s) == stop.exit_code and not has_printed(program, six_rows())
     } else {
-      expected["{folder}/1-site.json"] = contents
+      expected[copy_path(1)] = contents
       expect program.wait_for_exit(5s) == 1 and has_printed(program, six_rows())
-      expect program.terminal_output().contains("{folder}/1-site.json")
+      expect program.terminal_output().contains(copy_path(1))
     }
 
     expect all_files() == expected
@@ -463,9 +432,9 @@ test "however it's stopped, the file that it finds after the last save decides h
 
 test "a slow look at the file is announced and waited for, and only Ctrl-C gives it up"
     with scenarios {
-  with_card(() => {
+  with_book(mistyped(), () => {
     program = delete_a_row()
-    if each(false, true) { remove("card/site.json") }
+    if each(false, true) { remove(book_path) }
     set_disk_fault(:stalled("card"))
     press(program, "q", "still saving")
     signal: SignalKind = each(:int, :term, :hup, :quit)
@@ -475,7 +444,7 @@ test "a slow look at the file is announced and waited for, and only Ctrl-C gives
     } else {
       expect program.wait_for_exit(1h) is none
       set_disk_fault(:ok)
-      expect program.wait_for_exit(1s) == 0 and book_in("card/site.json") == six_rows()
+      expect program.wait_for_exit(1s) == 0 and saved_book() == six_rows()
     }
 
     expect is_home_untouched()
@@ -483,21 +452,21 @@ test "a slow look at the file is announced and waited for, and only Ctrl-C gives
 }
 
 test "a change that's been undone still counts as one" with scenarios {
-  with_card(() => {
+  with_book(mistyped(), () => {
     program = delete_a_row()
     press(program, "u", "Undone.")
     _ = tasks.sleep(1s)
-    remove("card/site.json")
+    remove(book_path)
     program.type_text("q")
-    expect program.wait_for_exit(5s) == 0 and book_in("card/site.json") == mistyped()
+    expect program.wait_for_exit(5s) == 0 and saved_book() == mistyped()
   })
 }
 
 test "a full disk doesn't matter at the end, unless the book has to be saved again" with scenarios {
-  with_card(() => {
+  with_book(mistyped(), () => {
     program = delete_a_row()
     is_removed = each(false, true)
-    if is_removed { remove("card/site.json") }
+    if is_removed { remove(book_path) }
     set_disk_fault(:full, optional: not is_removed)
     program.type_text("q")
     expect program.wait_for_exit(5s) == if is_removed { 1 } else { 0 }
@@ -507,21 +476,21 @@ test "a full disk doesn't matter at the end, unless the book has to be saved aga
 
 test "of two programs that find the file gone at once, one saves its book and the other copies it"
     with scenarios {
-  with_card(() => {
+  with_book(site(), () => {
     var programs = List<HostProcess>()
     for tolerance in 0..2 {
-      programs.push(open("card/site.json"))
+      programs.push(start())
       press(programs[tolerance], "t{tolerance}\r", "Tolerance {tolerance} mm")
       _ = tasks.sleep(1s)
     }
 
-    remove("card/site.json")
+    remove(book_path)
     set_disk_fault(:slow(10ms))
     for program in programs { program.type_text("q") }
     expect programs.map(program => program.wait_for_exit(1m) else -1).sorted() == [0, 1]
     for tolerance, program in programs {
-      path = if program.wait_for_exit(1s) == 0 { "card/site.json" } else { "{folder}/1-site.json" }
-      expect book_in(path) == Book { ..site(), tolerance }
+      path = if program.wait_for_exit(1s) == 0 { book_path } else { copy_path(1) }
+      expect saved_book(path) == Book { ..site(), tolerance }
     }
   })
 }

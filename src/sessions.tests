@@ -1,42 +1,24 @@
 // These tests run whole copies of the program on a simulated machine.
-import json
 import tasks
-import unix { SignalKind }
-import extra/tui
 import server/scenarios {
-  HostProcess, becomes_true, consistently, main_host, power_loss, read_file, set_disk_fault,
-  start_command, write_file,
+  becomes_true, consistently, main_host, power_loss, read_file, set_disk_fault, start_command,
+  write_file,
 }
 import ./book { Book }
 import ./book_file
-import ./main
+import ./machine {
+  DiskDelay, Stop, book_path, has_printed, press, saved_book, screen, slow_disk, start, type_slowly,
+  with_book, with_card, write_book,
+}
 import ./samples { back, book_of, closed_site, closing_keys, fore, long_bed, site, two_days }
 import ./screens
 
-pub fn screen(program: HostProcess) -> Text {
-  var pane = tui.Pane.new(80, 24, 0)
-  _ = pane.push(program.terminal_output().bytes)
-  pane.frame(0).text()
-}
-
-// Types the keys, and waits for the screen to show the text.
-pub fn press(program: HostProcess, keys: Str, expected: Str) {
-  program.type_text(keys)
-  expect becomes_true(5s, () => screen(program).contains(expected))
-}
-
-fn start() -> HostProcess {
-  program = start_command("book.json", has_terminal: true)
-  press(program, "", "Level book")
-  program
-}
-
 fn is_saved(text: Str) -> Bool {
-  becomes_true(5s, () => read_file("book.json") is some(saved) and saved.contains(text))
+  becomes_true(5s, () => read_file(book_path) is some(saved) and saved.contains(text))
 }
 
 test "readings outlive a program that's killed" with scenarios {
-  scenarios.run(main.main, autostart: false, () => {
+  with_card(() => {
     first = start()
     press(first, "kBM1\r20\rb\r1.5\r\r", "21.500")
     _ = tasks.sleep(1s)
@@ -46,7 +28,7 @@ test "readings outlive a program that's killed" with scenarios {
 }
 
 test "an undo is saved like any other change" with scenarios {
-  scenarios.run(main.main, autostart: false, () => {
+  with_card(() => {
     first = start()
     press(first, "kBM1\r20\rb\r1.5\r\r", "21.500")
     expect is_saved("backsight")
@@ -68,7 +50,7 @@ test "an undo is saved like any other change" with scenarios {
 
 test "of two copies that change one book at once, one saves and the other says that it hasn't"
     with scenarios {
-  scenarios.run(main.main, autostart: false, () => {
+  with_card(() => {
     programs = [start(), start()]
     for index, program in programs { program.type_text("kBM{index}\r20\r") }
     expect becomes_true(5s, () => programs.any(program => screen(program).contains("NOT SAVED")))
@@ -85,22 +67,13 @@ test "of two copies that change one book at once, one saves and the other says t
 }
 
 test "a save that failed is tried again" with scenarios {
-  scenarios.run(main.main, autostart: false, () => {
+  with_card(() => {
     program = start()
     main_host().edit_disk(disk => disk.free_bytes = 0)
     press(program, "kBM1\r20\r", "NOT SAVED")
     main_host().edit_disk(disk => disk.free_bytes = 1 << 30)
     expect is_saved("BM1") and becomes_true(1s, () => not screen(program).contains("NOT SAVED"))
   })
-}
-
-fn saved_book() -> Book {
-  json.decode<Book>(read_file("book.json") else panic("the book's file is gone"))
-}
-
-fn with_book(book: Book, scene: fn()) {
-  files = [("book.json", book_file.encode(book).bytes)]
-  scenarios.run(main.main, autostart: false, files: files, scene)
 }
 
 test "the book is saved while the next dialog is open" with scenarios {
@@ -144,12 +117,12 @@ test "a book that's been changed by hand isn't saved over, even by later tries" 
   with_book(book_of([]), () => {
     program = start()
     theirs = book_of([back("BM2", 900)])
-    write_file("book.json", book_file.encode(theirs))
+    write_book(theirs)
     press(program, "bBM1\r1.5\r\r", "NOT SAVED")
     _ = tasks.sleep(10s)
     program.type_text("q")
     expect program.wait_for_exit(5s) == 1 and saved_book() == theirs
-    expect program.terminal_output().contains(json.encode(book_of([back("BM1", 1500)])))
+    expect has_printed(program, book_of([back("BM1", 1500)]))
   })
 }
 
@@ -170,7 +143,7 @@ test "a book that can't be saved is printed after a signal too, with exit code 1
     press(program, "bBM1\r1.5\r\r", "21.500")
     program.signal(:term)
     expect program.wait_for_exit(10s) == 1
-    expect program.terminal_output().contains(json.encode(book_of([back("BM1", 1500)])))
+    expect has_printed(program, book_of([back("BM1", 1500)]))
   })
 }
 
@@ -218,23 +191,13 @@ test "whatever fails, the file has a whole book, and the latest one if the exit 
     power_loss()
     expect books.has(saved_book())
     if exit_code == 0 { expect saved_book() == books[2] }
-    if exit_code == 1 {
-      expect program.terminal_output().contains(json.encode(books[2]))
-    }
+    if exit_code == 1 { expect has_printed(program, books[2]) }
 
     // Whatever the failure left behind, the work can go on.
     next = start()
     next.type_text("t7\rq")
     expect next.wait_for_exit(5s) == 0 and saved_book().tolerance == 7
   })
-}
-
-// Types each group of keys by itself, at a person's pace.
-fn type_slowly(program: HostProcess, groups: [Str]) {
-  for keys in groups {
-    program.type_text(keys)
-    _ = tasks.sleep(300ms)
-  }
 }
 
 test "Esc cancels a dialog during a slow save" with scenarios {
@@ -245,13 +208,6 @@ test "Esc cancels a dialog during a slow save" with scenarios {
     expect program.wait_for_exit(5m) == 0
     expect saved_book() == book_of([back("BM1", 1500), fore("BM1", 1497)])
   })
-}
-
-// How long each of the disk's operations takes.
-type DiskDelay = Int where 0 <= it <= 2000
-
-fn slow_disk(delay: DiskDelay) {
-  set_disk_fault(:slow(Duration.from_ms(delay)), optional: true)
 }
 
 table Step  | groups: List<Str> {
@@ -358,22 +314,8 @@ test "a second Ctrl-C doesn't lose a reading that's still being saved" with scen
     program.signal(:int)
     _ = program.wait_for_exit(1m)
     entered = book_of([back("BM1", 1500), fore("BM1", 1497)])
-    expect saved_book() == entered or program.terminal_output().contains(json.encode(entered))
+    expect saved_book() == entered or has_printed(program, entered)
   })
-}
-
-// The exit code is for a book that's been saved.
-pub table Stop | keys: Str | signal: SignalKind? | exit_code: Int {
-  quit         | "q"       | none                | 0
-  ctrl_c       | "\x03"    | none                | 130
-  terminate    | ""        | :term               | 143
-  interrupt    | ""        | :int                | 130
-  hang_up      | ""        | :hup                | 129
-  abort        | ""        | :quit               | 131
-}
-
-pub fn Stop.send_to(self, program: HostProcess) {
-  if @signal is some(signal) { program.signal(signal) } else { program.type_text(@keys) }
 }
 
 test "however it's told to stop, and then told again, the book is saved or else printed"
@@ -391,7 +333,7 @@ test "however it's told to stop, and then told again, the book is saved or else 
     exit_code = program.wait_for_exit(5m)
     expect exit_code is not none
     if exit_code == 1 {
-      expect program.terminal_output().contains(json.encode(entered))
+      expect has_printed(program, entered)
 
       // The disk works, so only the user can have called the save off.
       expect second is :ctrl_c | :interrupt
@@ -408,7 +350,7 @@ test "a slow last save is announced, and Ctrl-C gives it up and prints the book"
     press(program, "t7\rq", "still saving")
     program.signal(:int)
     expect program.wait_for_exit(1s) == 1 and saved_book() == book_of([])
-    expect program.terminal_output().contains(json.encode(Book { ..book_of([]), tolerance: 7 }))
+    expect has_printed(program, Book { ..book_of([]), tolerance: 7 })
   })
 }
 
@@ -427,7 +369,7 @@ test "a save that failed is tried once more at the end, with no wait" with scena
 test "Esc cancels a dialog while the disk doesn't answer" with scenarios {
   with_book(book_of([]), () => {
     program = start()
-    set_disk_fault(:stalled("book.json"))
+    set_disk_fault(:stalled(book_path))
     type_slowly(program, ["bBM1\r1.5\r\r", "i", "\x1b", "f", "BM1\r1.497\r\r", "q"])
     set_disk_fault(:ok)
     expect program.wait_for_exit(5m) == 0
@@ -439,7 +381,7 @@ test "the screen answers every key while the disk doesn't" (steps: Steps) with s
   var with_no_disk = screens.open(book_of([]))
   with_book(book_of([]), () => {
     program = start()
-    set_disk_fault(:stalled("book.json"))
+    set_disk_fault(:stalled(book_path))
     for keys in ([Step.add] + steps).flat_map(step => step.groups) {
       type_slowly(program, [keys])
       expect screen(program) == with_no_disk.press(keys)
@@ -455,7 +397,7 @@ test "however it's stopped, it waits for a disk that doesn't answer, unless Ctrl
     with scenarios {
   with_book(book_of([]), () => {
     program = start()
-    set_disk_fault(:stalled("book.json"))
+    set_disk_fault(:stalled(book_path))
     type_slowly(program, ["bBM1\r1.5\r\r", "fBM1\r1.497\r\r"])
     each(Stop.all).send_to(program)
     expect program.wait_for_exit(1h) is none
@@ -464,7 +406,7 @@ test "however it's stopped, it waits for a disk that doesn't answer, unless Ctrl
     if each(true, false) {
       program.signal(:int)
       expect program.wait_for_exit(1s) == 1
-      expect program.terminal_output().contains(json.encode(entered))
+      expect has_printed(program, entered)
     } else {
       set_disk_fault(:ok)
       expect program.wait_for_exit(5s) is some(code) and code != 1 and saved_book() == entered
@@ -554,7 +496,7 @@ test "the same keys make the same book, however they're bunched in time" (steps:
 test "a save that's under way at the end, and then fails, isn't the last" with scenarios {
   with_book(site(), () => {
     program = start()
-    set_disk_fault(:stalled("book.json"))
+    set_disk_fault(:stalled(book_path))
     press(program, "t7\r", "Saving…")
     stop = each(Stop.all)
     stop.send_to(program)
@@ -585,11 +527,11 @@ test "a peg is saved with the book, and a file that also knows its name is refus
     second.type_text("q")
     expect second.wait_for_exit(5s) == 0
 
-    saved = read_file("book.json") else panic("the book's file is gone")
+    saved = read_file(book_path) else panic("the book's file is gone")
     by_hand = saved.replace(`"BM1": 20000`, `"BM1": 20000, "P2": 19502`)
-    write_file("book.json", by_hand)
-    third = start_command("book.json", has_terminal: true)
-    expect third.wait_for_exit(5s) == 1 and read_file("book.json") == by_hand
+    write_file(book_path, by_hand)
+    third = start_command(book_path, has_terminal: true)
+    expect third.wait_for_exit(5s) == 1 and read_file(book_path) == by_hand
     expect third.terminal_output().contains("P2 can't be both a known point and a peg.")
   })
 }
@@ -601,7 +543,7 @@ test "a page key and d delete the same row, together or apart, whatever becomes 
     program = start()
     match each("works", "slow", "fails") {
       "slow" => set_disk_fault(:slow(200ms))
-      "fails" => write_file("book.json", book_file.encode(long_bed()) + " ")
+      "fails" => write_file(book_path, book_file.encode(long_bed()) + " ")
       else => {}
     }
 
