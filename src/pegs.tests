@@ -1,3 +1,5 @@
+import server/scenarios { read_file, start_command, write_file }
+import ./machine { book_path, press, saved_book, start, with_book }
 import ./samples { back, book_of, fore, inter, peg, two_days }
 import ./screens
 
@@ -81,4 +83,28 @@ test "a peg isn't counted when a blank Point is filled in" {
   var screen = screens.open(Book { ..two_days(), readings: two_days().readings + [inter("A", 1)] })
   _ = screen.press("b\r1.5\r\r")
   expect screen.app.survey.book.readings.last() == back("BM1", 1500)
+}
+
+test "a peg is saved with the book, and a file that also knows its name is refused" with scenarios {
+  var unmarked = two_days()
+  unmarked.readings[3].is_peg = false
+  with_book(unmarked, () => {
+    first = start()
+    press(first, "\x1b[A".repeat(10) + "p", "Peg at 19.502.")
+    first.type_text("q")
+    expect first.wait_for_exit(5s) == 0 and saved_book() == two_days()
+
+    second = start()
+    press(second, "", "Drains → from 0 m to 400 m, falling 100 mm (1 in 4,000).")
+    expect machine.screen(second).contains("From the peg in row 4.")
+    second.type_text("q")
+    expect second.wait_for_exit(5s) == 0
+
+    saved = read_file(book_path) else panic("the book's file is gone")
+    by_hand = saved.replace(`"BM1": 20000`, `"BM1": 20000, "P2": 19502`)
+    write_file(book_path, by_hand)
+    third = start_command(book_path, has_terminal: true)
+    expect third.wait_for_exit(5s) == 1 and read_file(book_path) == by_hand
+    expect third.terminal_output().contains("P2 can't be both a known point and a peg.")
+  })
 }

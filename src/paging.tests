@@ -1,0 +1,73 @@
+// Presses Page Up and Page Down, and sees which row they select.
+import server/scenarios { set_disk_fault, write_file }
+import ./book_file
+import ./machine { book_path, press, start, type_slowly, with_book }
+import ./samples { back, book_of, fore, inter, long_bed, mistyped, two_days }
+import ./screens
+
+const home = "\x1b[H"
+
+// The numbers of the rows that are in the table.
+fn rows_in_view(page: Str) -> List<Int> {
+  lines = page.lines()
+  bottom = lines.find_where(line => line.starts_with("╰")) else panic("no table: {page}")
+  lines[..bottom].filter_map(line => screens.inside_borders(line).words().first()?.to_int())
+}
+
+test "a page key goes to the furthest row that fits in the table with the selected one" {
+  book = each(
+    long_bed(),
+    book_of(List.filled(10, mistyped().readings).join([])),
+    book_of(
+      List.filled(25, [back("BM1", 1500), inter("BM2", 0), fore("BM1", 1500)])
+        .flat_map(rows => rows)
+    ),
+  )
+  var screen = screens.open(book, each((80, 24), (80, 35), (116, 24)))
+  (start, key) = each((home, "\x1b[6~"), ("", "\x1b[5~"))
+  _ = screen.press(start)
+  for _ in 0..2 {
+    from = screen.app.selected + 1
+    in_view = rows_in_view(screen.press(key))
+    to = screen.app.selected + 1
+    expect in_view.has(from) and in_view.has(to)
+    expect not in_view.has(from - 2 * (to - from).sign())
+      and not in_view.has(to + 2 * (to - from).sign())
+  }
+}
+
+test "a page key moves a row however short the table is, and stops at the ends" {
+  var screen = screens.open(two_days(), (80, each(4, 10)))
+  for (keys, row) in [("\x1b[6~", 13), ("\x1b[5~", 12), (home + "\x1b[5~", 0), ("\x1b[6~", 1)] {
+    _ = screen.press(keys)
+    expect screen.app.selected == row
+  }
+}
+
+test "a page key leaves the table alone behind a dialog or the help" {
+  var screen = screens.open(long_bed())
+  _ = screen.press(each("e", "?") + "\x1b[5~")
+  expect screen.app.selected == 61
+}
+
+test "a page key and d delete the same row, together or apart, whatever becomes of the save"
+    with scenarios {
+  (first, page_key, deleted) = each(("", "\x1b[5~", 55), ("\x1b[H", "\x1b[6~", 9))
+  with_book(long_bed(), () => {
+    program = start()
+    match each("works", "slow", "fails") {
+      "slow" => set_disk_fault(:slow(200ms))
+      "fails" => write_file(book_path, book_file.encode(long_bed()) + " ")
+      else => {}
+    }
+
+    groups: List<Str> = [first, "t", "5", "\r", page_key, "d"]
+    if each(true, false) {
+      type_slowly(program, [groups.join("")])
+    } else {
+      type_slowly(program, groups)
+    }
+
+    press(program, "", "Row {deleted} deleted.")
+  })
+}
