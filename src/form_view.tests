@@ -167,6 +167,13 @@ test "a deleted row comes back with u" {
   expect screen.app.survey.book == book and screen.app.selected == 7
 }
 
+test "an undo says what it has done" {
+  var screen = screens.open(mistyped())
+  expect screen.press("du").contains("Undone. Row 7 added: foresight on BM1.")
+  expect screen.press("kBM2\r19.5\r").contains("BM2 is known at 19.500 m.")
+  expect screen.press("u").contains("Undone. BM2 is no longer a known point.")
+}
+
 // A Khmer keyboard's space bar types this.
 test "a zero-width space after a name doesn't make a second channel or point" {
   var screen = screens.open(book_of([back("BM1", 1500), on_bed("East", 0, 2100)]))

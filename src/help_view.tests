@@ -1,4 +1,4 @@
-import ./samples { site }
+import ./samples { mistyped, site }
 import ./screens { inside_borders }
 
 fn help_lines() -> List<Text> {
@@ -28,6 +28,12 @@ test "at 80 by 24 the help has all its lines, and says what B, I and F do" {
     "mm     This position's share of the correction. A corrected height takes",
     "its own position's share and all the earlier ones.",
   ]
+}
+
+test "the table's keys do nothing while the help is open, and another ? closes it" {
+  var screen = screens.open(mistyped())
+  expect screen.press("?dq").contains("Keys and columns") and not screen.session.has_quit()
+  expect not screen.press("?").contains("Keys and columns") and screen.app.survey.book == mistyped()
 }
 
 const readme: [u8] = embed "../README.md"

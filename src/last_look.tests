@@ -10,10 +10,8 @@ import ./machine {
   with_book, write_book,
 }
 import ./meddling { Meddling, has_card, remove }
-import ./samples { closing_keys, mistyped, site }
+import ./samples { closing_keys, mistyped, site, six_rows }
 import ./screens
-
-fn six_rows() -> Book { Book { ..mistyped(), readings: mistyped().readings[..6] } }
 
 // Opens `mistyped`, deletes the last of its seven rows and lets that be saved.
 fn delete_a_row() -> HostProcess {

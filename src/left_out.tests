@@ -34,6 +34,16 @@ test "so is one whose peg has been unmarked" {
     == ["No flow direction: it takes corrected heights at two distances.", one_has_no_height]
 }
 
+test "a click selects a row, and deleting it leaves a bed with one corrected height" {
+  var screen = screens.open(mistyped())
+  (column, row) = screens.place_of(screen.press(""), "3 B")
+  screen.click(column, row)
+  page = screen.press("d")
+  expect page.contains("Row 3 deleted.") and page.contains("Channel East")
+  expect said_on(page)
+    == ["No flow direction: it takes corrected heights at two distances.", one_has_no_height]
+}
+
 test "at 80 by 24 there's room for all six sentences, the plot and the selected row" {
   var screen = screens.open(mistyped())
   screen.go_to(4)

@@ -101,6 +101,14 @@ test "a file that knows a point twice opens if the heights agree, and is otherwi
   expect Fs.files["book.json"] == contents
 }
 
+test "a file that spells a known point the same way twice is refused, even at one height" {
+  run_as_written()
+  contents = `{"known_heights_mm": {"BM1": 20000, "BM1": 20000}}`
+  Fs.files["book.json"] = copy contents.bytes
+  expect main() == 1 and Fs.files["book.json"] == contents
+  expect Log.lines.any(line => line.contains("appears twice"))
+}
+
 test "a file that breaks a rule of pegs is refused and left alone, and the point is named" {
   run_as_written()
   var book = two_days()

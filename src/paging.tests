@@ -44,6 +44,28 @@ test "a page key moves a row however short the table is, and stops at the ends" 
   }
 }
 
+test "a page is shorter once the two sides take rows from the table, but not beside it" {
+  (size, first, second) = each(((80, 16), 4, 5), ((116, 24), 18, 35))
+  var screen = screens.open(long_bed(), size)
+  _ = screen.press(home)
+  for number in [first, second] {
+    _ = screen.press("\x1b[6~")
+    expect screen.app.selected + 1 == number
+  }
+}
+
+test "with no channel, the panel says how to get one and leaves the table a longer page" {
+  var book = long_bed()
+  for edit reading in book.readings { reading.station = none }
+  var screen = screens.open(book)
+  page = screen.press("")
+  expect page.contains("Give readings a distance along a channel, and its profile appears here.")
+  expect screen.press("c") == page and screen.app.selected == 61
+
+  _ = screen.press(home + "\x1b[6~")
+  expect screen.app.selected + 1 == 15
+}
+
 test "a page key leaves the table alone behind a dialog or the help" {
   var screen = screens.open(long_bed())
   _ = screen.press(each("e", "?") + "\x1b[5~")

@@ -1,6 +1,7 @@
 // Makes the whole program's last save fail, and looks for the copy in the home folder.
 import file_details
 import io
+import json
 import system
 import tasks
 import unix { SignalKind }
@@ -12,7 +13,7 @@ import ./machine {
   saved_book, start, with_book, write_book,
 }
 import ./meddling { Meddling, pull_card, put_card_back }
-import ./samples { book_of, closed_site, closing_keys, site, two_days }
+import ./samples { book_of, closed_site, closing_keys, mistyped, six_rows, site, two_days }
 
 test "a book whose folder has gone is copied to the home folder, under the next free number"
     with scenarios {
@@ -66,6 +67,19 @@ test "a book that another program has changed is copied, unless a file has the f
     } else {
       expect saved_book(copy_path(1)) == closed_site()
     }
+  })
+}
+
+test "a save is refused even if another program has written an equal book, laid out its own way"
+    with scenarios {
+  with_book(mistyped(), () => {
+    program = start()
+    theirs = json.encode(six_rows())
+    write_file(book_path, theirs)
+    press(program, "d", "NOT SAVED: another program has changed the file")
+    program.type_text("q")
+    expect program.wait_for_exit(5s) == 1 and has_printed(program, six_rows())
+    expect saved_book(copy_path(1)) == six_rows() and read_file(book_path) == theirs
   })
 }
 

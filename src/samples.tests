@@ -100,6 +100,9 @@ pub fn mistyped() -> Book {
   }
 }
 
+// `mistyped` without its last row.
+pub fn six_rows() -> Book { Book { ..mistyped(), readings: mistyped().readings[..6] } }
+
 // One circuit of 62 rows, which is several pages.
 pub fn long_bed() -> Book {
   bed = List.filled_by(60, meters => on_bed("East", 1000 * meters, 2000))
