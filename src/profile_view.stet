@@ -2,68 +2,42 @@
 import extra/term_ui as ui
 import extra/tui { Run }
 import ./book { Name }
-import ./channel { Fall, Flow, Profile }
+import ./channel { BedPoint, Fall, Flow, Profile }
 import ./lengths { Tolerance, short_meters }
 import ./plot
 import ./styles
 import ./survey { Survey }
-
-// Below the table, the panel shares this many columns and rows with it.
-pub type Position = beside_table | below_table(columns: Size, rows: Size)
-
-const usual_percent = 45
-
-// A panel has these across and down.
-pub const borders = 2
-
-// Its borders, its titles, and the selected row with a remark.
-const least_table_rows = borders + 3
 
 const no_channel = Run {
   text: "Give readings a distance along a channel, and its profile appears here.",
   style: styles.muted,
 }
 
-pub fn show(survey: Survey, shown: Name?, selected_row: Size, position: Position) {
-  name = shown else return ui.panel(
-    "Channel",
-    width: :fill,
-    () => ui.text(no_channel.text, style: no_channel.style),
-  )
+// What the panel has to show, which its size depends on. With no channel, there's no plot.
+pub type Panel { title: Text, sentences: List<Run>, plotted: List<BedPoint>? }
+
+pub fn Panel.new(survey: Survey, shown: Name?, selected_row: Size) -> Panel {
+  name = shown else return Panel { title: "Channel", sentences: [no_channel], plotted: none }
   whole = channel.profile(survey, name)
   sentences = sentences_for(survey, name, whole, selected_row)
-  height: ui.Length = match position {
-    :beside_table => :fill
-    :below_table(columns, rows) => :fixed(height_to_fit(sentences, columns, rows))
-  }
+  Panel { title: "Channel {name} (c for the next)", sentences, plotted: take whole.points }
+}
 
-  ui.panel("Channel {name} (c for the next)", width: :fill, height: height, () => {
-    for sentence in sentences { ui.text(sentence.text, style: sentence.style) }
-    ui.canvas(
-      (edit frame) => plot.draw(edit frame, whole.points, survey.book.tolerance, selected_row)
-    )
+pub fn Panel.has_plot(self) -> Bool { @plotted is not none }
+
+// Inside its borders, for all the sentences and the smallest plot.
+pub fn Panel.rows_needed(self, columns: Size) -> Size {
+  plot_rows = if @has_plot() { plot.least_rows } else { 0 }
+  @sentences.sum(sentence => tui.wrap([sentence], columns).size) + plot_rows
+}
+
+pub fn Panel.show(self, height: ui.Length, tolerance: Tolerance, selected_row: Size) {
+  ui.panel(@title, width: :fill, height: height, () => {
+    for sentence in @sentences { ui.text(sentence.text, style: sentence.style) }
+    if @plotted is some(points) {
+      ui.canvas((edit frame) => plot.draw(edit frame, points, tolerance, selected_row))
+    }
   })
-}
-
-// How many rows `show` would take from the table.
-pub fn rows_taken(survey: Survey, shown: Name?, selected_row: Size, position: Position) -> Size {
-  :below_table(columns, rows) = position else return 0
-  name = shown else return height_of([no_channel], columns)
-  height_to_fit(
-    sentences_for(survey, name, channel.profile(survey, name), selected_row),
-    columns,
-    rows,
-  )
-}
-
-// Takes rows from the table, if the usual share is too few for these sentences and a plot.
-fn height_to_fit(sentences: [Run], columns: Size, rows: Size) -> Size {
-  needed = height_of(sentences, columns) + plot.least_rows
-  max(rows * usual_percent / 100, min(needed, rows - least_table_rows))
-}
-
-fn height_of(sentences: [Run], columns: Size) -> Size {
-  borders + sentences.sum(sentence => tui.wrap([sentence], max(columns - borders, 0)).size)
 }
 
 fn sentences_for(survey: Survey, name: Name, whole: Profile, selected_row: Size) -> List<Run> {

@@ -6,14 +6,11 @@ import ./book { Sight }
 import ./form_view
 import ./forms { KnownPointForm }
 import ./help_view
-import ./profile_view { Position, borders }
+import ./layout { Area }
+import ./profile_view { Panel }
 import ./styles
 import ./survey { Survey }
 import ./table_view
-
-// A narrower screen has the profile below the table, and not beside it.
-const wide_screen = 116
-const table_width = 78
 
 // This runs again after every key or timer, so change the state only inside a handler, such as
 // `if ui.is_pressed(…)` or `if ui.every(…)`.
@@ -25,11 +22,17 @@ pub fn show(edit app: App) {
   })
 
   heading(app.survey)
+
+  // The outer size is all the room that there is, and the inner one is what NOT SAVED leaves of it.
+  // The page keys go by the outer one, so that a failed save can't change which row they select.
   ui.with_size((columns, rows) => {
-    page_keys(edit app, columns, rows)
-    ui.with_size(
-      (_, rows_left) => table_and_profile(edit app, profile_position(columns, rows_left))
-    )
+    panel = Panel.new(app.survey, app.shown_channel(), app.selected)
+    page_keys(edit app, panel, Area { columns, rows })
+    ui.with_size((_, rows_left) => table_and_panel(edit app, panel, Area {
+      columns,
+      rows: rows_left,
+    }))
+
     if app.save_state is :failed(reason) { ui.text("NOT SAVED: {reason}", style: styles.alarm) }
   })
 
@@ -66,41 +69,33 @@ fn intercept_alt(edit app: App, event: Event) -> Bool {
   }
 }
 
-// The list's own page keys go by the rows in view, so they would select another row once NOT SAVED
-// took some. These go by all the room that there is, and an overlay's shortcuts come first.
-fn page_keys(edit app: App, columns: Size, rows: Size) {
+// The list's own page keys go by the rows in view. An overlay's shortcuts come before them.
+fn page_keys(edit app: App, panel: Panel, room: Area) {
   ui.overlay(:top_left, () => {
-    if ui.is_pressed(:page_up) { turn_page(edit app, -1, columns, rows) }
-    if ui.is_pressed(:page_down) { turn_page(edit app, 1, columns, rows) }
+    if ui.is_pressed(:page_up) { turn_page(edit app, -1, panel, room) }
+    if ui.is_pressed(:page_down) { turn_page(edit app, 1, panel, room) }
   })
 }
 
-fn turn_page(edit app: App, step: Int, columns: Size, rows: Size) {
-  position = profile_position(columns, rows)
-  taken = profile_view.rows_taken(app.survey, app.shown_channel(), app.selected, position)
-  width = (if position is :beside_table { table_width } else { columns }) - borders
-  height = rows - taken - borders
-  app.select(table_view.row_a_page_away(app.survey, app.selected, step, width, height))
+fn turn_page(edit app: App, step: Int, panel: Panel, room: Area) {
+  page = layout.share(room, panel).table.inside_borders()
+  app.select(table_view.row_a_page_away(app.survey, app.selected, step, page.columns, page.rows))
 }
 
-fn profile_position(columns: Size, rows: Size) -> Position {
-  if columns >= wide_screen { :beside_table } else { :below_table(columns, rows) }
+fn table_and_panel(edit app: App, panel: Panel, room: Area) {
+  places = layout.share(room, panel)
+  row_or_column(places.is_side_by_side, () => {
+    readings(edit app, places.table)
+    panel.show(places.panel_height, app.survey.book.tolerance, app.selected)
+  })
 }
 
-fn table_and_profile(edit app: App, position: Position) {
-  if position is :beside_table {
-    ui.row(height: :fill, () => {
-      readings(edit app, width: :fixed(table_width))
-      profile_view.show(app.survey, app.shown_channel(), app.selected, position)
-    })
-  } else {
-    readings(edit app, width: :fill)
-    profile_view.show(app.survey, app.shown_channel(), app.selected, position)
-  }
+fn row_or_column(is_row: Bool, children: fn()) {
+  if is_row { ui.row(height: :fill, children) } else { ui.column(height: :fill, children) }
 }
 
-fn readings(edit app: App, width: ui.Length) {
-  ui.panel("Readings, in meters", width: width, height: :fill, () => {
+fn readings(edit app: App, area: Area) {
+  ui.panel("Readings, in meters", width: :fixed(area.columns), height: :fill, () => {
     if app.survey.book.readings.is_empty() { return ui.text(first_steps(app.survey)) }
     app.select(table_view.show(app.survey, app.selected))
   })
