@@ -3,6 +3,7 @@ import extra/term_ui as ui
 import extra/tui { Run, Style }
 import ./book { Sight }
 import ./closure { Closure }
+import ./layout { Area }
 import ./lengths { meters, short_meters, signed }
 import ./levels
 import ./styles
@@ -39,10 +40,11 @@ pub fn show(survey: Survey, selected: Size) -> Size {
   var now_selected = selected
   ui.with_size((columns, _) => {
     widths = fit(needs, columns)
+    indent = needs[Int(Column.number)]
     draw_row(widths, column => Cell { text: column.title, style: styles.strong })
     now_selected = ui.list("readings", count, selected, row => {
       draw_row(widths, column => cell(survey, row, column))
-      for note in notes(survey, row) { draw_note(widths[0], note) }
+      for note in wrapped_notes(survey, row, columns, indent) { draw_note(indent, note) }
     })
   })
 
@@ -51,21 +53,30 @@ pub fn show(survey: Survey, selected: Size) -> Size {
 
 // The furthest row that fits with the selected one in a table of this size, or else the next.
 // `step` is -1 to go up, and 1 to go down.
-pub fn row_a_page_away(survey: Survey, selected: Size, step: Int, columns: Int, rows: Int) -> Size {
-  var row = selected, rows_left = rows - title_rows
+pub fn row_a_page_away(survey: Survey, selected: Size, step: Int, page: Area) -> Size {
+  var row = selected, rows_left = page.rows - title_rows
   while 0 <= row + step < survey.book.readings.size {
-    rows_left -= height_of(survey, row, columns)
-    if row != selected and height_of(survey, row + step, columns) > rows_left { break }
+    rows_left -= height_of(survey, row, page.columns)
+    if row != selected and height_of(survey, row + step, page.columns) > rows_left { break }
     row += step
   }
 
   row
 }
 
-fn height_of(survey: Survey, row: Size, columns: Int) -> Size {
-  widest_number = "{survey.book.readings.size}".size
-  room = max(columns - scroll_bar - widest_number, 0)
-  1 + notes(survey, row).sum(note => tui.wrap([note], room).size)
+// This leaves room for the book's widest number, so a row is the same height whichever is selected.
+fn height_of(survey: Survey, row: Size, columns: Size) -> Size {
+  indent = "{survey.book.readings.size}".size
+  1 + wrapped_notes(survey, row, columns, indent).sum(note => note.text.lines().size)
+}
+
+// Each is broken into the lines that it takes in a table of this width, after the indent.
+fn wrapped_notes(survey: Survey, row: Size, columns: Size, indent: Size) -> List<Run> {
+  room = max(columns - scroll_bar - indent, 0)
+  notes(survey, row).map(note => {
+    lines = tui.wrap([note], room).map(runs => runs.map(run => copy run.text).join(""))
+    Run { text: lines.map(line => line.trim_end()).join("\n"), style: note.style }
+  })
 }
 
 // The Channel column only needs room for its distances.
@@ -113,9 +124,9 @@ fn draw_cell(shown: Cell, align: ui.Align, width: ui.Length) {
   })
 }
 
-fn draw_note(indent: ui.Length, note: Run) {
+fn draw_note(indent: Size, note: Run) {
   ui.row(() => {
-    ui.label("", width: indent)
+    ui.label("", width: :fixed(indent))
     ui.text(note.text, style: note.style, width: :fill)
   })
 }

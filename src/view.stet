@@ -79,7 +79,7 @@ fn page_keys(edit app: App, panel: Panel, room: Area) {
 
 fn turn_page(edit app: App, step: Int, panel: Panel, room: Area) {
   page = layout.share(room, panel).table.inside_borders()
-  app.select(table_view.row_a_page_away(app.survey, app.selected, step, page.columns, page.rows))
+  app.select(table_view.row_a_page_away(app.survey, app.selected, step, page))
 }
 
 fn table_and_panel(edit app: App, panel: Panel, room: Area) {
