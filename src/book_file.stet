@@ -5,6 +5,7 @@ import io
 import json
 import sha256 { sha256 }
 import ./book { Book }
+import ./pegs
 
 pub type BookFile {
   // The hashes of what the file may hold if nobody else has touched it. A save that fails may still
@@ -20,15 +21,26 @@ ChangedElsewhere is Shown {
 
 pub fn encode(book: Book) -> Text { json.pretty(json.encode(book)) + "\n" }
 
+// A file may have been written by hand, so its names are cleaned and its marks are checked.
+fn decode(contents: [u8]) -> Book {
+  claim if succeeds { pegs.are_sound(result) }
+
+  var book = json.decode_saved<Book>(contents)
+  book.clean_names()
+  pegs.check_book(book)
+  book
+}
+
 // A missing file is an empty book. A damaged one is a failure, so that it's never saved over.
 pub fn open(path: Path) -> (BookFile, Book) {
   claim never uses files except [files.read]
+  claim if succeeds { pegs.are_sound(result.1) }
 
   contents = io.read(path) catch io.Error { reason: :missing, .. } {
     return (BookFile { expected: Set() }, Book {})
   }
 
-  book = json.decode_saved<Book>(contents)
+  book = decode(contents)
   (BookFile { expected: Set.of([sha256(contents)]) }, book)
 }
 
@@ -75,7 +87,6 @@ fn read_patiently(path: Path) -> List<u8> {
 
 // The same book can be written in other ways, as by an editor that indents it afresh.
 fn opens_as(contents: [u8], book: Book) -> Bool {
-  var found = json.decode_saved<Book>(contents) catch _ { return false }
-  found.clean_names() catch _ { return false }
+  found = decode(contents) catch _ { return false }
   found == book
 }

@@ -9,12 +9,22 @@ test "a missing file is an empty book, and opening it writes nothing" {
   expect open(path).1 == Book {} and Fs.files.is_empty()
 }
 
+fn is_well_formed(book: Book) -> Bool {
+  var cleaned = copy book
+  cleaned.clean_names() catch _ { return false }
+  pegs.check_book(book) catch _ { return false }
+  cleaned == book
+}
+
 test "a book reads back as it was saved" (first: Book, second: Book) {
   run_as_written()
   var file = open(path).0
   for saved in [first, second] {
     file.save(path, saved)
-    expect open(path).1 == saved
+    expect json.decode_saved<Book>(Fs.files["book.json"]) == saved
+
+    // A generated book may have names or marks that the program would never have saved.
+    if is_well_formed(saved) { expect open(path).1 == saved }
   }
 }
 

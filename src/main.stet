@@ -54,9 +54,7 @@ claim never uses Tray.close except [autosave.hand_in]
 fn load(path: Path) -> State {
   claim if succeeds { pegs.are_sound(result.app.survey.book) }
 
-  var (file, book) = book_file.open(path)
-  book.clean_names()
-  pegs.check_book(book)
+  (file, book) = book_file.open(path)
   State { app: App.new(book), file }
 }
 
