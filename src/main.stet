@@ -18,6 +18,7 @@ import ./book_file { BookFile }
 import ./pegs
 import ./rescue
 import ./view
+import ./waiting { Outcome }
 
 // Turns staff readings into heights, checks that each circuit closes and shows a channel's slope.
 // The book is kept in FILE, which is created if it's missing.
@@ -28,9 +29,6 @@ Options is cli.Cli { file as "FILE" }
 // How long the screen has to close after a signal such as SIGTERM. A save's rename holds it up, and
 // with any limit, a slow one would have the program killed with its book unsaved.
 const time_to_stop = forever
-
-// A last save or a copy that takes longer than this is announced, and can be called off.
-const patience = 1s
 
 type State { app: App, file: BookFile }
 
@@ -58,9 +56,11 @@ fn load(path: Path) -> State {
   State { app: App.new(book), file }
 }
 
-// Runs the screen, and saves beside it. The saving goes on after the screen has closed, and the
-// Bool says whether the user then gave it up.
-fn work_on(path: Path, edit state: State, signals: SignalQueue) -> (Exit, Bool) {
+// How the screen closed, and whether the user then waited for the last save.
+data Closing { exit: Exit, last_save: Outcome }
+
+// Runs the screen, and saves beside it. The saving goes on after the screen has closed.
+fn work_on(path: Path, edit state: State, signals: SignalQueue) -> Closing {
   // However the screen ends, its last book is handed in, and the saving is given time to finish.
   claim autosave.keep_saving called
   claim any autosave.hand_in(handed) returned _ {
@@ -68,8 +68,8 @@ fn work_on(path: Path, edit state: State, signals: SignalQueue) -> (Exit, Bool) 
   }
 
   claim before run_on_screen(_) { autosave.hand_in never called }
-  claim after autosave.hand_in(_) returned _ { wait_for_ctrl_c called }
-  claim every wait_for_ctrl_c(_) returned is_given_up { result.1 == is_given_up }
+  claim after autosave.hand_in(_) returned _ { waiting.wait called }
+  claim every waiting.wait(_) returned outcome { result.last_save == outcome }
 
   tasks.cancel_when_with(
     edit state.file,
@@ -79,30 +79,10 @@ fn work_on(path: Path, edit state: State, signals: SignalQueue) -> (Exit, Bool) 
       }
 
       autosave.hand_in(edit state.app)
-      (exit, wait_for_ctrl_c(signals))
+      Closing { exit, last_save: waiting.wait(signals) }
     },
     (edit file) => autosave.keep_saving(path, edit file),
   )
-}
-
-// Returns true at Ctrl-C, or false once the save that's beside it ends and cancels it. Other
-// signals wait for that too, since there may be nobody left to read a printed book.
-fn wait_for_ctrl_c(signals: SignalQueue) -> Bool {
-  claim if result {
-    last SignalQueue.next returned some(:int)
-  } else {
-    last tasks.Tasks.canceled returned true
-  }
-
-  if tasks.sleep(patience) is :woke {
-    io.print_error("levelbook: still saving. Ctrl-C gives up, and prints the book instead.")
-  }
-
-  while not tasks.is_canceled() {
-    if signals.next() is some(:int) { return true }
-  }
-
-  false
 }
 
 // Takes over the terminal, runs the view until it ends, and then puts the terminal back.
@@ -128,26 +108,27 @@ table exit_code_for(ending: ui.Ending) -> u8 {
 }
 
 // Nothing watches the file between saves, so a changed book only stays saved if it's found there
-// now. Returns true if the user gave up waiting for that.
-fn look_once_more(path: Path, edit state: State, signals: SignalQueue) -> Bool {
+// now.
+fn look_once_more(path: Path, edit state: State, signals: SignalQueue) -> Outcome {
   claim identical(state.app.survey.book, old state.app.survey.book)
-  claim result == wait_for_ctrl_c returned true
+  claim (result is :given_up) == waiting.wait returned :given_up
   claim if not old state.app.is_changed { BookFile.confirm never called }
 
   autosave.keep_up(edit state.app)
-  if not state.app.is_changed or state.app.save_state is not :saved { return false }
+  if not state.app.is_changed or state.app.save_state is not :saved { return :finished }
 
   tasks.cancel_when_with(
     edit state,
-    () => wait_for_ctrl_c(signals),
+    () => waiting.wait(signals),
     (edit last) => last.file.confirm(path, last.app.survey.book) catch e {
       last.app.mark_save_failed("{e}")
     },
   )
 }
 
-// However it ended, the readings are either in the file or in front of the user.
-fn finish(path: Path, app: App, exit: Exit, is_given_up: Bool, signals: SignalQueue) -> u8 {
+// However it ended, the readings are either in the file or in front of the user. `waits` is the
+// outcome of the last save and the last look.
+fn finish(path: Path, app: App, exit: Exit, waits: Outcome, signals: SignalQueue) -> u8 {
   claim if app.save_state is :saved {
     result == exit.code
   } else {
@@ -157,7 +138,7 @@ fn finish(path: Path, app: App, exit: Exit, is_given_up: Bool, signals: SignalQu
   }
 
   // A last save that has failed leads to a copy, and nothing else does.
-  claim if app.save_state is :saved or is_given_up {
+  claim if app.save_state is :saved or waits is :given_up {
     rescue.save_copy never called
   } else {
     rescue.save_copy(book: app.survey.book) called
@@ -176,7 +157,7 @@ fn finish(path: Path, app: App, exit: Exit, is_given_up: Bool, signals: SignalQu
     :pending => "the save was called off"
   }
 
-  copy_report = if is_given_up { none } else { try_to_copy(path, app.survey.book, signals) }
+  copy_report = if waits is :given_up { none } else { try_to_copy(path, app.survey.book, signals) }
   Console.print(json.encode(app.survey.book))
   Log.line("levelbook: the book isn't saved, so it's printed above: {system.unquoted_line(reason)}")
   if copy_report is some(line) { Log.line(line) }
@@ -187,7 +168,7 @@ fn finish(path: Path, app: App, exit: Exit, is_given_up: Bool, signals: SignalQu
 fn try_to_copy(path: Path, book: Book, signals: SignalQueue) -> LogLine {
   rescued = tasks.cancel_when(
     () => rescue.save_copy(path, book),
-    () => _ = wait_for_ctrl_c(signals),
+    () => _ = waiting.wait(signals),
   ) catch e {
     return "levelbook: no copy could be made: {e}"
   }
@@ -199,8 +180,10 @@ fn main() -> u8 {
   claim after run_on_screen(_) returned _ { finish called }
   claim after run_on_screen(_) failed _ { finish called }
   claim every finish(_, _, _, _, _) returned code { result == code }
-  claim before finish(_, _, _, is_given_up, _) {
-    last work_on returned ending and is_given_up == (ending.1 or look_once_more returned true)
+  claim before finish(_, _, _, waits, _) {
+    last work_on returned closing
+      and (waits is :given_up)
+        == (closing.last_save is :given_up or look_once_more returned :given_up)
   }
 
   // A changed book only ends as saved if it's been found in the file, or put back there, after all
@@ -218,8 +201,8 @@ fn main() -> u8 {
 
   // From here on, these signals can't end the program before the book is saved or printed.
   sockets.receive_signals([:term, :int, :hup, :quit], signals => with Tray = TrayState.new() {
-    (exit, is_save_given_up) = work_on(path, edit state, signals)
-    is_look_given_up = look_once_more(path, edit state, signals)
-    finish(path, state.app, exit, is_save_given_up or is_look_given_up, signals)
+    closing = work_on(path, edit state, signals)
+    last_look = look_once_more(path, edit state, signals)
+    finish(path, state.app, closing.exit, closing.last_save.and_then(last_look), signals)
   })
 }
