@@ -1,5 +1,6 @@
 // Types whole commands into the screen, and follows them in a plain model of the book.
 import ./book { Reading, Station }
+import ./keyboard { clear, down, escape, up }
 import ./lengths { Millimeters, short_meters }
 import ./samples { book_of, channel_circuit, fore, peg }
 import ./screens
@@ -34,9 +35,6 @@ type Command =
   | down
 
 type Commands = List<Command> where it.size <= 12
-
-const clear = "\x15"
-const escape = "\x1b"
 
 // All of a reading's fields but for the last Enter, with stray spaces.
 fn Entry.keys(self) -> Text {
@@ -105,8 +103,8 @@ fn Model.follow(edit self, command: Command, row: Size) -> Text {
       if @earlier.pop() is some(before) { @book = before }
       return "u"
     }
-    :up => return "\x1b[A"
-    :down => return "\x1b[B"
+    :up => return up
+    :down => return down
   }
 
   // A dialog that's refused stays open.

@@ -1,18 +1,12 @@
 import ./book { Book, Reading, Sight, Station }
 import ./channel
+import ./keyboard { alt_left, backspace, clear, escape, left, right, shift_tab, up }
 import ./lengths { Millimeters }
 import ./samples {
   Padding, Slips, Word, with_slips, back, book_of, channel_circuit, closing_keys, fore, inter,
   mistyped, on_bed, site,
 }
 import ./screens
-
-const up = "\x1b[A"
-const left = "\x1b[D"
-const right = "\x1b[C"
-const shift_tab = "\x1b[Z"
-const clear = "\x15"
-const escape = "\x1b"
 
 test "a known point is added, changed and removed, and each step can be undone" {
   var screen = screens.open(Book {})
@@ -32,7 +26,7 @@ test "a mistake keeps the dialog open, with the cursor in its field" {
   var screen = screens.open(Book {})
   expect screen.press("k\r20\r").contains("Point can't be blank.")
   expect screen.press("BM1\rx\r").contains("Height isn't a number")
-  expect screen.press("\x7f\r").contains("Known: BM1 20.000")
+  expect screen.press("{backspace}\r").contains("Known: BM1 20.000")
 }
 
 test "Esc cancels, and q in a field doesn't quit" {
@@ -223,7 +217,7 @@ test "a name that's typed is what can be seen of it" (
 
 test "Alt and an arrow doesn't go by words in a field" {
   var screen = screens.open(Book {})
-  expect screen.press("kGate two\x1b[1;3Ds\r20\r").contains("Known: Gate twos 20.000")
+  expect screen.press("kGate two{alt_left}s\r20\r").contains("Known: Gate twos 20.000")
 }
 
 test "Enter on the row of sights keeps the kind that's picked, and goes on to Point" {
@@ -263,7 +257,7 @@ test "wherever I click in any dialog, what I type next goes into a field" {
     for column in 0..60 {
       screen.click(column, row)
       expect screen.press("§").contains("§")
-      _ = screen.press("\x7f")
+      _ = screen.press(backspace)
     }
   }
 }

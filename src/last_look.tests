@@ -5,6 +5,7 @@ import unix { SignalKind }
 import server/scenarios { HostProcess, read_file, set_disk_fault }
 import ./book { Book }
 import ./book_file
+import ./keyboard { up }
 import ./machine {
   Stop, all_files, book_path, copy_path, has_printed, is_home_untouched, press, saved_book, start,
   with_book, write_book,
@@ -71,7 +72,7 @@ table Entry | keys: Str {
   tolerance | "t5\r"
   reading   | closing_keys
   undo      | "u"
-  look      | "\x1b[A"
+  look      | up
 }
 
 type Happening = enter(Entry) | meddle(Meddling) | rest

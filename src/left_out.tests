@@ -1,10 +1,10 @@
 // Reads what the panel says of the readings that don't count for a channel's flow.
 import random
 import ./book { Name, Reading }
+import ./keyboard { clear, up }
 import ./samples { back, book_of, fore, mistyped, on_bed, two_days }
 import ./screens { said_on }
 
-const clear = "\x15"
 const one_has_no_height = "1 reading has no height, and is left out of the flow."
 
 test "a reading with no height is counted in the panel, until its backsight is mended" {
@@ -115,6 +115,6 @@ test "every reading on a bed counts for its flow or is counted as left out, and 
     expect page.contains("┤") == own.any(fate => fate is not :no_height)
     expect page.lines()[..screens.panel_top(page)]
       .any(line => screens.inside_borders(line).starts_with("{number} "))
-    _ = screen.press("\x1b[A")
+    _ = screen.press(up)
   }
 }

@@ -9,6 +9,7 @@ import server/scenarios {
 }
 import ./book { Book }
 import ./book_file
+import ./keyboard
 import ./main
 
 pub const book_path = "card/site.json"
@@ -58,13 +59,13 @@ pub fn type_slowly(program: HostProcess, groups: [Str]) {
 }
 
 // The exit code is for a book that's been saved.
-pub table Stop | keys: Str | signal: SignalKind? | exit_code: Int {
-  quit         | "q"       | none                | 0
-  ctrl_c       | "\x03"    | none                | 130
-  terminate    | ""        | :term               | 143
-  interrupt    | ""        | :int                | 130
-  hang_up      | ""        | :hup                | 129
-  abort        | ""        | :quit               | 131
+pub table Stop | keys: Str       | signal: SignalKind? | exit_code: Int {
+  quit         | "q"             | none                | 0
+  ctrl_c       | keyboard.ctrl_c | none                | 130
+  terminate    | ""              | :term               | 143
+  interrupt    | ""              | :int                | 130
+  hang_up      | ""              | :hup                | 129
+  abort        | ""              | :quit               | 131
 }
 
 pub fn Stop.send_to(self, program: HostProcess) {

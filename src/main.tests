@@ -4,6 +4,7 @@ import sockets { FakeSignals }
 import system { FakeDisk, FakeEnv, FakeLog, FakeStdin, FakeStdout }
 import unix { FakeTerminal }
 import ./book { Book, Reading }
+import ./keyboard { ctrl_c }
 import ./samples { back, book_of, closed_site, on_bed, peg, site, two_days }
 import ./screens
 
@@ -25,7 +26,7 @@ test "q quits, and the terminal is put back" {
 
 test "Ctrl-C isn't a success" {
   run_as_written()
-  Stdin.after(1s, "\x03")
+  Stdin.after(1s, ctrl_c)
   expect main() == 130
 }
 
@@ -155,7 +156,7 @@ test "a file's pegs are kept when it's opened" {
 test "the last change is saved, however soon and however the program ends" {
   run_as_written()
   Stdin.after(1s, "kBM1\r20\r")
-  match each("q", "\x03", "hang up") {
+  match each("q", ctrl_c, "hang up") {
     "hang up" => Signals.after(1010ms, :hup)
     key => Stdin.after(1010ms, key)
   }

@@ -1,11 +1,10 @@
 // Presses Page Up and Page Down, and sees which row they select.
 import server/scenarios { set_disk_fault, write_file }
 import ./book_file
+import ./keyboard { home, page_down, page_up }
 import ./machine { book_path, press, start, type_slowly, with_book }
 import ./samples { back, book_of, fore, inter, long_bed, mistyped, two_days }
 import ./screens
-
-const home = "\x1b[H"
 
 // The numbers of the rows that are in the table.
 fn rows_in_view(page: Str) -> List<Int> {
@@ -24,7 +23,7 @@ test "a page key goes to the furthest row that fits in the table with the select
     ),
   )
   var screen = screens.open(book, each((80, 24), (80, 35), (116, 24)))
-  (start, key) = each((home, "\x1b[6~"), ("", "\x1b[5~"))
+  (start, key) = each((home, page_down), ("", page_up))
   _ = screen.press(start)
   for _ in 0..2 {
     from = screen.app.selected + 1
@@ -38,7 +37,7 @@ test "a page key goes to the furthest row that fits in the table with the select
 
 test "a page key moves a row however short the table is, and stops at the ends" {
   var screen = screens.open(two_days(), (80, each(4, 10)))
-  for (keys, row) in [("\x1b[6~", 13), ("\x1b[5~", 12), (home + "\x1b[5~", 0), ("\x1b[6~", 1)] {
+  for (keys, row) in [(page_down, 13), (page_up, 12), (home + page_up, 0), (page_down, 1)] {
     _ = screen.press(keys)
     expect screen.app.selected == row
   }
@@ -49,7 +48,7 @@ test "a page is shorter once the two sides take rows from the table, but not bes
   var screen = screens.open(long_bed(), size)
   _ = screen.press(home)
   for number in [first, second] {
-    _ = screen.press("\x1b[6~")
+    _ = screen.press(page_down)
     expect screen.app.selected + 1 == number
   }
 }
@@ -62,19 +61,19 @@ test "with no channel, the panel says how to get one and leaves the table a long
   expect page.contains("Give readings a distance along a channel, and its profile appears here.")
   expect screen.press("c") == page and screen.app.selected == 61
 
-  _ = screen.press(home + "\x1b[6~")
+  _ = screen.press(home + page_down)
   expect screen.app.selected + 1 == 15
 }
 
 test "a page key leaves the table alone behind a dialog or the help" {
   var screen = screens.open(long_bed())
-  _ = screen.press(each("e", "?") + "\x1b[5~")
+  _ = screen.press(each("e", "?") + page_up)
   expect screen.app.selected == 61
 }
 
 test "a page key and d delete the same row, together or apart, whatever becomes of the save"
     with scenarios {
-  (first, page_key, deleted) = each(("", "\x1b[5~", 55), ("\x1b[H", "\x1b[6~", 9))
+  (first, page_key, deleted) = each(("", page_up, 55), (home, page_down, 9))
   with_book(long_bed(), () => {
     program = start()
     match each("works", "slow", "fails") {

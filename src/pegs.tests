@@ -1,12 +1,8 @@
 import server/scenarios { read_file, start_command, write_file }
+import ./keyboard { clear, escape, left, right, shift_tab, up }
 import ./machine { book_path, press, saved_book, start, with_book }
 import ./samples { back, book_of, fore, inter, peg, two_days }
 import ./screens
-
-const shift_tab = "\x1b[Z"
-const left = "\x1b[D"
-const clear = "\x15"
-const escape = "\x1b"
 
 test "p marks a foresight and takes the mark off again, and each is one change" {
   var unmarked = two_days()
@@ -68,7 +64,7 @@ test "so is a k or an edit, whose dialog stays open with what was typed" {
 test "an edit that's refused for its sight can be put right at once" {
   var screen = screens.open(book_of([peg("P1", 1000)]))
   expect screen.press("e{shift_tab}{left}\t\r{clear}1.1\r\r").contains("only a foresight")
-  _ = screen.press("\x1b[C\t\r\r\r")
+  _ = screen.press("{right}\t\r\r\r")
   expect screen.app.survey.book.readings == [peg("P1", 1100)]
 }
 
@@ -90,7 +86,7 @@ test "a peg is saved with the book, and a file that also knows its name is refus
   unmarked.readings[3].is_peg = false
   with_book(unmarked, () => {
     first = start()
-    press(first, "\x1b[A".repeat(10) + "p", "Peg at 19.502.")
+    press(first, up.repeat(10) + "p", "Peg at 19.502.")
     first.type_text("q")
     expect first.wait_for_exit(5s) == 0 and saved_book() == two_days()
 

@@ -1,4 +1,5 @@
 import ./book { Book, Reading }
+import ./keyboard { home, up }
 import ./samples { back, book_of, channel_circuit, fore, on_bed }
 import ./screens { text_of }
 
@@ -81,7 +82,7 @@ test "even one height that's left out of the flow is mentioned" {
 test "the selected row's point is marked on the plot" {
   var screen = screens.open(bed_with_open_end())
   (rows_up, marks) = each((0, "○"), (1, ""), (3, "●"))
-  _ = screen.press("\x1b[A".repeat(rows_up))
+  _ = screen.press(up.repeat(rows_up))
   highlighted = ui.highlighted_text(screen.frame())
   expect highlighted.lines().filter(line => line == "○" or line == "●").join("") == marks
 }
@@ -95,10 +96,10 @@ test "the profile follows the selection, and c goes on to the next channel" {
   west: List<Reading> = [back("BM2", 1000), on_bed("West", 0, 1200)]
   var screen = screens.open(book_of(channel_circuit(0) + west))
   expect screen.press("").contains("Channel West")
-  expect screen.press("\x1b[A").contains("Channel East")
+  expect screen.press(up).contains("Channel East")
   expect screen.press("c").contains("Channel West") and screen.app.selected == 9
   expect screen.press("c").contains("Channel East") and screen.app.selected == 1
-  expect screen.press("\x1b[H").contains("Channel East")
+  expect screen.press(home).contains("Channel East")
 }
 
 test "the profile is beside the table on a wide screen, and below it on a narrow one" {

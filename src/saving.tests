@@ -3,6 +3,7 @@ import tasks
 import server/scenarios {
   becomes_true, consistently, main_host, power_loss, read_file, set_disk_fault,
 }
+import ./keyboard { escape }
 import ./machine {
   DiskDelay, book_path, has_printed, press, saved_book, screen, slow_disk, start, type_slowly,
   with_book, with_card, write_book,
@@ -97,7 +98,7 @@ test "NOT SAVED stays on the screen, and what's entered meanwhile is in the next
     program = start()
     main_host().edit_disk(disk => disk.free_bytes = 0)
     press(program, "bBM1\r1.5\r\r", "NOT SAVED")
-    for keys in ["bBM2\r1.2\r\r", "d", "u", "?", "\x1b", "k"] {
+    for keys in ["bBM2\r1.2\r\r", "d", "u", "?", escape, "k"] {
       program.type_text(keys)
       expect consistently(2s, () => screen(program).contains("NOT SAVED"))
     }

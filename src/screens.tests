@@ -3,6 +3,7 @@ import extra/term_ui as ui
 import extra/tui { Frame }
 import ./app { App }
 import ./book { Book }
+import ./keyboard { down, home }
 import ./view
 
 pub data Screen { app: App, session: ui.Session }
@@ -23,7 +24,7 @@ pub fn Screen.press(edit self, keys: Str) -> Text {
 }
 
 // Selects the row that has this number in the table.
-pub fn Screen.go_to(edit self, number: Size) { _ = @press("\x1b[H" + "\x1b[B".repeat(number - 1)) }
+pub fn Screen.go_to(edit self, number: Size) { _ = @press(home + down.repeat(number - 1)) }
 
 // Presses and releases the left button. Columns and rows count from 0.
 pub fn Screen.click(edit self, column: Int, row: Int) {

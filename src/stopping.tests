@@ -2,6 +2,7 @@
 import tasks
 import server/scenarios { main_host, set_disk_fault }
 import ./book { Book }
+import ./keyboard { ctrl_c }
 import ./machine { Stop, book_path, has_printed, press, saved_book, start, type_slowly, with_book }
 import ./samples { back, book_of, fore, site }
 
@@ -56,7 +57,7 @@ test "a second Ctrl-C doesn't lose a reading that's still being saved" with scen
   with_book(book_of([]), () => {
     program = start()
     set_disk_fault(:slow(2s))
-    type_slowly(program, ["bBM1\r1.5\r\r", "fBM1\r1.497\r\r", "\x03"])
+    type_slowly(program, ["bBM1\r1.5\r\r", "fBM1\r1.497\r\r", ctrl_c])
     program.signal(:int)
     _ = program.wait_for_exit(1m)
     entered = book_of([back("BM1", 1500), fore("BM1", 1497)])

@@ -1,4 +1,5 @@
 import ./book { Book, Reading, Sight, Station }
+import ./keyboard { clear, home, up }
 import ./lengths { Millimeters, Tolerance }
 import ./samples { back, book_of, channel_circuit, closing_keys, fore, inter, on_bed, site }
 import ./screens { text_of }
@@ -78,7 +79,7 @@ test "no number is cut short in a row that's far from the selected one" {
   readings[0] = back("BM1", 1500)
   readings[each(1, 28)] = inter("A", -1_000_000)
   var screen = screens.open(book_of(readings), (80, 50))
-  expect screen.press(each("", "\x1b[H")).contains("-1000.000")
+  expect screen.press(each("", home)).contains("-1000.000")
 }
 
 // A circuit as it's walked. Each position has a backsight, a point on the bed and a foresight.
@@ -205,7 +206,7 @@ test "a row with long names shows the numbers that it would with short ones" (
     }
 
     var screen = screens.open(book, (if is_beside_profile { 116 } else { 80 }, 16))
-    row = screen.press("\x1b[H").lines()[4].split_text("│").get(1) else panic("it has a border")
+    row = screen.press(home).lines()[4].split_text("│").get(1) else panic("it has a border")
     row.words().filter(word => word.bytes.any(byte => byte.is_digit())).map(word => copy word)
   })
 
@@ -225,10 +226,10 @@ test "an intermediate sight on a known point is checked against the known height
   expect closed.contains("19.900    19.897") and closed.contains("Check: 397 mm above the known")
   expect not closed.contains("flagged") and closed.contains("falling 100 mm")
 
-  _ = screen.press("\x1b[A")
-  expect not screen.press("e\r\x151.987\r\r").contains("Check")
-  expect screen.press("e\r\x151.986\r\r").contains("Check: 11 mm above the known height.")
-  expect screen.press("e\r\x152.008\r\r").contains("Check: 11 mm below the known height.")
+  _ = screen.press(up)
+  expect not screen.press("e\r{clear}1.987\r\r").contains("Check")
+  expect screen.press("e\r{clear}1.986\r\r").contains("Check: 11 mm above the known height.")
+  expect screen.press("e\r{clear}2.008\r\r").contains("Check: 11 mm below the known height.")
 
   flagged = screen.press("t2\r")
   expect flagged.contains("1 circuit flagged")

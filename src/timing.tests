@@ -1,6 +1,7 @@
 // Types at the whole program with the keys bunched up or the disk slow, above all after Esc.
 import tasks
 import server/scenarios { set_disk_fault }
+import ./keyboard { escape, up }
 import ./machine {
   DiskDelay, book_path, saved_book, screen, slow_disk, start, type_slowly, with_book,
 }
@@ -11,7 +12,7 @@ test "Esc cancels a dialog during a slow save" with scenarios {
   with_book(book_of([]), () => {
     program = start()
     set_disk_fault(:slow(1s))
-    type_slowly(program, ["bBM1\r1.5\r\r", "i", "\x1b", "f", "BM1\r1.497\r\r", "q"])
+    type_slowly(program, ["bBM1\r1.5\r\r", "i", escape, "f", "BM1\r1.497\r\r", "q"])
     expect program.wait_for_exit(5m) == 0
     expect saved_book() == book_of([back("BM1", 1500), fore("BM1", 1497)])
   })
@@ -21,7 +22,7 @@ test "Esc cancels a dialog while the disk doesn't answer" with scenarios {
   with_book(book_of([]), () => {
     program = start()
     set_disk_fault(:stalled(book_path))
-    type_slowly(program, ["bBM1\r1.5\r\r", "i", "\x1b", "f", "BM1\r1.497\r\r", "q"])
+    type_slowly(program, ["bBM1\r1.5\r\r", "i", escape, "f", "BM1\r1.497\r\r", "q"])
     set_disk_fault(:ok)
     expect program.wait_for_exit(5m) == 0
     expect saved_book() == book_of([back("BM1", 1500), fore("BM1", 1497)])
@@ -31,9 +32,9 @@ test "Esc cancels a dialog while the disk doesn't answer" with scenarios {
 table Step  | groups: List<Str> {
   add       | ["b", "BM1\r1.5\r\r"]
   close     | ["f", "BM1\r1.497\r\r"]
-  wrong_key | ["i", "\x1b"]
-  look_at   | ["e", "\x1b"]
-  help      | ["?", "\x1b"]
+  wrong_key | ["i", escape]
+  look_at   | ["e", escape]
+  help      | ["?", escape]
   turn      | ["f", "T1\r1.2\r\r"]
   mark      | ["p"]
   delete    | ["d"]
@@ -75,7 +76,7 @@ test "the screen answers every key while the disk doesn't" (steps: Steps) with s
 test "Esc and f that arrive together start a foresight, whatever was open" with scenarios {
   with_book(site(), () => {
     program = start()
-    type_slowly(program, [each("i", "e", "?", ""), "\x1bf", "BM1\r1.497\r\r"])
+    type_slowly(program, [each("i", "e", "?", ""), "{escape}f", "BM1\r1.497\r\r"])
     expect saved_book() == closed_site() and screen(program).contains("Closing error +3 mm")
   })
 }
@@ -83,7 +84,7 @@ test "Esc and f that arrive together start a foresight, whatever was open" with 
 test "of Esc and a d, a p or a u that arrive together, only the Esc counts" with scenarios {
   with_book(site(), () => {
     program = start()
-    type_slowly(program, [closing_keys, each("e", "?", ""), "\x1b" + each("d", "p", "u")])
+    type_slowly(program, [closing_keys, each("e", "?", ""), escape + each("d", "p", "u")])
     expect saved_book() == closed_site() and not screen(program).contains("Esc")
 
     type_slowly(program, ["d"])
@@ -94,13 +95,13 @@ test "of Esc and a d, a p or a u that arrive together, only the Esc counts" with
 test "any key that arrives with Esc does what it would after a pause, except d, p and u"
     with scenarios {
   set_time_limit(120s)
-  key = each(List.filled_by(96, at => "{Char(u8(0x20 + at))}") + ["\r", "\x1b[A", "ក"])
+  key = each(List.filled_by(96, at => "{Char(u8(0x20 + at))}") + ["\r", up, "ក"])
   with_book(site(), () => {
     program = start()
     var one_by_one = screens.open(site())
     for opening in [closing_keys, "e", "?"] {
-      type_slowly(program, [opening, "\x1b" + key])
-      for keys in [opening, "\x1b", if key is "d" | "p" | "u" { "" } else { key }] {
+      type_slowly(program, [opening, escape + key])
+      for keys in [opening, escape, if key is "d" | "p" | "u" { "" } else { key }] {
         _ = one_by_one.press(keys)
       }
 
@@ -112,8 +113,8 @@ test "any key that arrives with Esc does what it would after a pause, except d, 
       // Nothing saves the book on that screen.
       one_by_one.app.mark_saved()
       expect screen(program) == one_by_one.press("")
-      type_slowly(program, ["\x1b"])
-      _ = one_by_one.press("\x1b")
+      type_slowly(program, [escape])
+      _ = one_by_one.press(escape)
     }
   })
 }
@@ -142,7 +143,7 @@ test "the same keys make the same book, however they're bunched in time" (steps:
 
         is_dropped = follows_escape and gap is not :paused and step is :delete | :mark | :undo
         if not is_dropped { _ = one_by_one.press(keys) }
-        follows_escape = keys == "\x1b"
+        follows_escape = keys == escape
       }
     }
 

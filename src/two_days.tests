@@ -1,9 +1,9 @@
 // Carries a survey on from the first day's peg, and reads the results off the screen.
 import ./book { Book }
+import ./keyboard { clear, escape }
 import ./samples { back, book_of, fore, inter, peg, two_days }
 import ./screens { Screen }
 
-const clear = "\x15"
 const no_height = "Peg, with no height until it's corrected."
 const not_known = "No height: a backsight must be on a known point or the last foresight's."
 const first_flow = "Drains → from 0 m to 400 m, falling 100 mm (1 in 4,000)."
@@ -120,7 +120,7 @@ test "without its mark a peg is an ordinary point, and a later mark doesn't reac
   var screen = open()
   screen.go_to(4)
   before = rows_on(screen.press(""))
-  expect rows_on(screen.press("\x1bp")) == before
+  expect rows_on(screen.press("{escape}p")) == before
 
   unmarked = rows_on(screen.press("p"))
   for number in 1..=9 {

@@ -1,11 +1,11 @@
 // Selects points on a channel's bed, and reads what the panel says of each side off the screen.
 import random
 import ./book { Book, Name, Reading }
+import ./keyboard { clear }
 import ./lengths { Millimeters }
 import ./samples { back, fore, on_bed }
 import ./screens { Screen, panel_top, said_on }
 
-const clear = "\x15"
 const whole = "Drains ← from 200 m to 0 m, falling 20 mm (1 in 10,000)."
 const crest = "But at 120 m the bed is above its upper end."
 const left_out = "○ 1 height not corrected, and left out of the flow."
@@ -190,12 +190,12 @@ test "a shorter screen still shows the selected row, and a wide one shows everyt
 }
 
 table Move  | keys: Str {
-  up        | "\x1b[A"
-  down      | "\x1b[B"
-  page_up   | "\x1b[5~"
-  page_down | "\x1b[6~"
-  home      | "\x1b[H"
-  end       | "\x1b[F"
+  up        | keyboard.up
+  down      | keyboard.down
+  page_up   | keyboard.page_up
+  page_down | keyboard.page_down
+  home      | keyboard.home
+  end       | keyboard.end
   next      | "c"
 }
 

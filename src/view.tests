@@ -1,7 +1,6 @@
+import ./keyboard { escape, home }
 import ./samples { back, book_of, channel_circuit, mistyped }
 import ./screens { text_of }
-
-const home = "\x1b[H"
 
 test "the heading has the tolerance, the known points and a count of flagged circuits" {
   expect text_of(book_of(channel_circuit(11) + channel_circuit(10))).lines()[0]
@@ -28,7 +27,7 @@ test "the keys fit on one line, and ? explains the rest" {
   help = screen.press("?")
   expect help.contains("Backsight: the first reading") and help.contains("Esc close")
   expect help.contains("p      Mark or unmark a foresight as a peg")
-  expect not screen.press("\x1b").contains("Esc close")
+  expect not screen.press(escape).contains("Esc close")
 }
 
 // Whole entries as well as single keys, since random letters seldom fill in a dialog.
@@ -49,16 +48,16 @@ table Step      | keys: Str {
   undo          | "u"
   next_channel  | "c"
   help          | "?"
-  up            | "\x1b[A"
-  down          | "\x1b[B"
-  page_up       | "\x1b[5~"
-  page_down     | "\x1b[6~"
-  home          | "\x1b[H"
-  end           | "\x1b[F"
-  right         | "\x1b[C"
+  up            | keyboard.up
+  down          | keyboard.down
+  page_up       | keyboard.page_up
+  page_down     | keyboard.page_down
+  home          | keyboard.home
+  end           | keyboard.end
+  right         | keyboard.right
   tab           | "\t"
   enter         | "\r"
-  escape        | "\x1b"
+  escape        | keyboard.escape
 }
 
 test "whatever is pressed, on any screen, a row is selected and it can all be undone" (

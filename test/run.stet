@@ -1,6 +1,7 @@
 // Types into the built program, and checks what it draws.
 import file_details
 import io
+import /src/keyboard { clear, down, end, escape, home, page_down, up }
 import ./built
 import ./large_books
 
@@ -40,9 +41,9 @@ fn raise_chain() {
   run.play_within(1s, [("\r", "100000 P24999             1.500           21.000    21.000")])
   run.play([
     ("p", "P24999 can't be a peg twice: it's marked in row 99994."),
-    ("\x1b[H\x1b[Bp", "Row 2 is no longer a peg."),
-    ("\x1b[F", "No height: the peg in row 99994 isn't corrected."),
-    ("u\x1b[F", "From the peg in row 99994."),
+    ("{home}{down}p", "Row 2 is no longer a peg."),
+    (end, "No height: the peg in row 99994 isn't corrected."),
+    ("u{end}", "From the peg in row 99994."),
   ])
   run.quit()
 }
@@ -53,12 +54,12 @@ fn select_on_long_bed() {
   var run = built.start("bed.json")
   run.play([("", "from 0 m to 99997 m, falling 300 mm")])
   run.play_within(1s, [
-    ("\x1b[A\x1b[A", "Up to 99996 m it drains →, falling 100 mm."),
+    ("{up}{up}", "Up to 99996 m it drains →, falling 100 mm."),
     ("", "Beyond 99996 m it drains →, falling 200 mm."),
   ])
   run.play([
-    ("\x1b[He\x15bm1\r\r\r", "99,998 readings have no height, and are left out of the flow."),
-    ("u\x1b[6~d", "Row 9 deleted."),
+    ("{home}e{clear}bm1\r\r\r", "99,998 readings have no height, and are left out of the flow."),
+    ("u{page_down}d", "Row 9 deleted."),
   ])
   run.quit()
 }
@@ -77,15 +78,15 @@ fn main() {
   // Only a real clock moves on between two keys that have arrived together.
   session("new.json", [
     ("e", "Change row 4"),
-    ("\x1bd\x1bf", "New foresight, row 5"),
-    ("\x1b", "b back"),
+    ("{escape}d{escape}f", "New foresight, row 5"),
+    (escape, "b back"),
     ("d", "Row 4 deleted"),
   ])
 
   // This is README.md's second day, with a p that comes together with Esc.
   session("days.json", [
     ("kBM1\r20\r" + "b\r1.500\r\r" + "fP1\r1.800\r\r", "19.700"),
-    ("\x1bp\x1bt", "The team's tolerance"),
+    ("{escape}p{escape}t", "The team's tolerance"),
     ("10\rp", "Peg, with no height until it's corrected."),
     ("b\r1.400\r\r" + "fBM1\r1.096\r\r", "Peg at 19.698."),
   ])
