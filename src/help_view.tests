@@ -6,7 +6,10 @@ fn help_lines() -> List<Text> {
   lines = screen.press("?").lines()
   top = lines.find_where(line => line.contains("Keys and columns")) else panic("there's no help")
   end = lines.find_where(line => line.contains("Esc close")) else panic("the help is cut short")
-  lines[top + 1..end].map(line => inside_borders(line.char_list()[2..78].map(c => "{c}").join("")))
+  lines[top + 1..end].map(line => {
+    in_dialog = line.char_list()[2..78].map(c => "{c}").join("")
+    copy inside_borders(in_dialog).trim()
+  })
 }
 
 test "at 80 by 24 the help has all its lines, and says what B, I and F do" {

@@ -3,7 +3,7 @@ import random
 import ./book { Name, Reading }
 import ./keyboard { clear, up }
 import ./samples { back, book_of, fore, mistyped, on_bed, two_days }
-import ./screens { said_on }
+import ./screens { panel_on, rows_in_view, said_on }
 
 const one_has_no_height = "1 reading has no height, and is left out of the flow."
 
@@ -21,7 +21,7 @@ test "a reading with no height is counted in the panel, until its backsight is m
   _ = screen.press("u")
   screen.go_to(1)
   page = screen.press("e{clear}bm1\r\r\r")
-  expect page.lines()[screens.panel_top(page) + 1..].first_items(2).map(screens.inside_borders) == [
+  expect panel_on(page)[..2] == [
     "No flow direction: it takes corrected heights at two distances.",
     "3 readings have no height, and are left out of the flow.",
   ]
@@ -80,10 +80,10 @@ table Circuit  | opening: List<Reading>               | closing: List<Reading> |
 
 type Circuits = List<Circuit> where it.size <= 3
 
-// The number in the sentence that has these words, or 0 if the page has none.
+// The number in the sentence that has these words, or 0 if the panel has none.
 fn count_said(page: Str, words: Str) -> Int {
-  line = page.lines().first_where(line => line.contains(words)) else return 0
-  count = screens.inside_borders(line).words().filter_map(word => word.to_int())[0]
+  line = panel_on(page).first_where(line => line.contains(words)) else return 0
+  count = line.words().filter_map(word => word.to_int())[0]
   expect count > 0 and line.contains("left out of the flow.")
   count
 }
@@ -113,8 +113,7 @@ test "every reading on a bed counts for its flow or is counted as left out, and 
     expect count_said(page, "not corrected") == own.count(fate => fate is :uncorrected)
     expect count_said(page, "no height, and") == own.count(fate => fate is :no_height)
     expect page.contains("┤") == own.any(fate => fate is not :no_height)
-    expect page.lines()[..screens.panel_top(page)]
-      .any(line => screens.inside_borders(line).starts_with("{number} "))
+    expect rows_in_view(page).has(number)
     _ = screen.press(up)
   }
 }

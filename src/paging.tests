@@ -4,14 +4,7 @@ import ./book_file
 import ./keyboard { home, page_down, page_up }
 import ./machine { book_path, press, start, type_slowly, with_book }
 import ./samples { back, book_of, fore, inter, long_bed, mistyped, two_days }
-import ./screens
-
-// The numbers of the rows that are in the table.
-fn rows_in_view(page: Str) -> List<Int> {
-  lines = page.lines()
-  bottom = lines.find_where(line => line.starts_with("╰")) else panic("no table: {page}")
-  lines[..bottom].filter_map(line => screens.inside_borders(line).words().first()?.to_int())
-}
+import ./screens { rows_in_view }
 
 test "a page key goes to the furthest row that fits in the table with the selected one" {
   book = each(

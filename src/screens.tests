@@ -47,11 +47,36 @@ pub fn panel_top(page: Str) -> Size {
   page.lines().find_where(line => line.contains("(c for the next)")) else panic("no panel: {page}")
 }
 
-// The lines of a narrow screen's panel, from its top down to the plot, which has to be there.
-pub fn said_on(page: Str) -> List<Text> {
-  lines = page.lines()
-  plot = lines.find_where(line => line.contains("┤")) else panic("no plot: {page}")
-  lines[panel_top(page) + 1..plot].map(inside_borders)
+// What a box's line has between its borders, with its indent and without any scroll bar.
+pub fn inside_borders(line: Str) -> Text {
+  copy line.trim_prefix("│").trim_suffix("│").trim_suffix("┃").trim_end()
 }
 
-pub fn inside_borders(line: Str) -> Text { "{line.trim_prefix("│").trim_suffix("│").trim()}" }
+// The lines of the box whose top is this line of the page, with any box that's beside it.
+fn lines_below(page: Str, top: Size) -> List<Str> {
+  lines = page.lines()[top + 1..]
+  bottom = lines.find_where(line => line.starts_with("╰")) else panic("no bottom: {page}")
+  copy lines[..bottom]
+}
+
+// The table's lines, starting with its titles.
+pub fn table_on(page: Str) -> List<Text> {
+  lines_below(page, 1).map(line => inside_borders(line.cut_text("││").0))
+}
+
+// The numbers of the rows that are in the table.
+pub fn rows_in_view(page: Str) -> List<Int> {
+  table_on(page).filter_map(line => line.words().first()?.to_int())
+}
+
+// The panel's lines, whether it's below the table or beside it.
+pub fn panel_on(page: Str) -> List<Text> {
+  lines_below(page, panel_top(page)).map(line => inside_borders(line.cut_text("││").1 else line))
+}
+
+// The panel's lines above its plot, which has to be there.
+pub fn said_on(page: Str) -> List<Text> {
+  lines = panel_on(page)
+  plot = lines.find_where(line => line.contains("┤")) else panic("no plot: {page}")
+  copy lines[..plot]
+}

@@ -2,18 +2,11 @@ import ./book { Book, Reading, Sight, Station }
 import ./keyboard { clear, home, up }
 import ./lengths { Millimeters, Tolerance }
 import ./samples { back, book_of, channel_circuit, closing_keys, fore, inter, on_bed, site }
-import ./screens { text_of }
+import ./screens { table_on, text_of }
 
-// The table's rows, without the border around them.
-fn rows_of(book: Book, size: (Int, Int) = (80, 40)) -> Text {
-  text_of(book, size)
-    .lines()
-    .filter_map(line => {
-      inside = try line.strip_prefix("│")
-      copy inside.trim_suffix("│").trim_end()
-    })
-    .join("\n")
-}
+fn table_of(book: Book, size: (Int, Int) = (80, 40)) -> List<Text> { table_on(text_of(book, size)) }
+
+fn rows_of(book: Book) -> Text { table_of(book).join("\n") }
 
 test "an adjusted circuit shows each position's share and the corrected heights" {
   expect rows_of(book_of(channel_circuit(7))).starts_with("""
@@ -105,7 +98,7 @@ fn check_page(positions: Positions, error: Int, tolerance: Tolerance) {
 
   is_adjusted = error.abs() <= tolerance
   book = Book { ..book_of(readings), tolerance }
-  page = rows_of(book, (100, 50)).lines().map(line => line.words().map(word => copy word))
+  page = table_of(book, (100, 50)).map(line => line.words().map(word => copy word))
 
   // Each corrected height is the measured one, and the shares that are shown down to its row.
   var shares = 0
@@ -157,7 +150,7 @@ test "a long circuit's page adds up, for every error up to the tolerance and jus
 
 test "a long channel name doesn't hide the distance" {
   book = book_of([back("BM1", 1500), on_bed("North outlet canal", 120_500, 2100)])
-  expect rows_of(book, (200, 24)).lines()[2].cut_text("││").0.contains(" 120.5 m")
+  expect table_of(book, (200, 24))[2].contains(" 120.5 m")
 }
 
 type NameLength = Int where 1 <= it <= 40
@@ -173,7 +166,7 @@ test "every number in a row is whole, whatever its names, from 80 columns up" (
   station = Station { channel: letter.repeat(channel_length), distance }
   reading = Reading { ..inter(letter.repeat(point_length), 2100), station }
   book = book_of([back("BM1", 1500), reading, fore("BM1", 1497)])
-  row = rows_of(book, (80 + Int(extra_columns), 24)).lines()[2].cut_text("││").0
+  row = table_of(book, (80 + Int(extra_columns), 24))[2]
   numbers = row.words().filter(word => not word.starts_with(letter) and word != "…").join(" ")
   expect numbers == "2 2.100 19.400 19.397 {short_meters(distance)} m"
 }
@@ -185,7 +178,7 @@ test "a long point name doesn't cut the distance short on a site whose datum is 
     readings: [back("BM1", 1500), reading, fore("BM1", 1490)],
   }
 
-  expect rows_of(book, (116, 24)).lines()[2].cut_text("││").0.contains(" 1234.567 m")
+  expect table_of(book, (116, 24))[2].contains(" 1234.567 m")
 }
 
 // With a large enough number in every column, some won't fit whatever the names are.
@@ -206,7 +199,7 @@ test "a row with long names shows the numbers that it would with short ones" (
     }
 
     var screen = screens.open(book, (if is_beside_profile { 116 } else { 80 }, 16))
-    row = screen.press(home).lines()[4].split_text("│").get(1) else panic("it has a border")
+    row = table_on(screen.press(home))[2]
     row.words().filter(word => word.bytes.any(byte => byte.is_digit())).map(word => copy word)
   })
 
@@ -249,17 +242,17 @@ test "a check warns exactly when the best height that it has is beyond the toler
     if closing.abs() <= book.tolerance { off -= closing }
   }
 
-  page = rows_of(book)
+  page = text_of(book, (80, 40))
   expect page.count("Check") == if off.abs() > book.tolerance { 1 } else { 0 }
   if off.abs() > book.tolerance {
     side = if off > 0 { "above" } else { "below" }
-    expect page.lines()[3] == "  └ Check: {off.abs()} mm {side} the known height."
-    expect page.lines()[4].starts_with(if error is none { "  └ Open until" } else { "3 BM1" })
+    expect table_on(page)[3] == "  └ Check: {off.abs()} mm {side} the known height."
+    expect table_on(page)[4].starts_with(if error is none { "  └ Open until" } else { "3 BM1" })
   }
 }
 
 test "only an intermediate sight that has a height and is on a known point is checked" {
   (start, point, sight) = (each("BM1", "T1"), each("BM2", "A"), each(Sight.all))
-  page = rows_of(book_of([back(start, 1500), Reading { sight, point, staff: 1000 }]))
+  page = text_of(book_of([back(start, 1500), Reading { sight, point, staff: 1000 }]), (80, 40))
   expect page.contains("Check") == (start == "BM1" and point == "BM2" and sight is :intermediate)
 }

@@ -2,7 +2,7 @@
 import ./book { Book }
 import ./keyboard { clear, escape }
 import ./samples { back, book_of, fore, inter, peg, two_days }
-import ./screens { Screen }
+import ./screens { Screen, inside_borders, table_on }
 
 const no_height = "Peg, with no height until it's corrected."
 const not_known = "No height: a backsight must be on a known point or the last foresight's."
@@ -17,11 +17,10 @@ data Row { corrected: Text, remarks: List<Text> = [] }
 // The table's rows, by their numbers.
 fn rows_on(page: Str) -> Map<Int, Row> {
   var rows = Map<Int, Row>()
-  for line in page.lines()[3..] {
-    inside = (line.strip_prefix("│") else break).trim_suffix("│")
-    if inside.trim().strip_prefix("└ ") is some(remark) {
+  for line in table_on(page)[1..] {
+    if line.trim().strip_prefix("└ ") is some(remark) {
       rows[rows.size].remarks.push(remark)
-    } else if inside.cut_text("East").0.words().list().last() is some(corrected) {
+    } else if line.cut_text("East").0.words().list().last() is some(corrected) {
       rows[rows.size + 1] = Row { corrected }
     }
   }
@@ -149,7 +148,7 @@ test "a peg's name is bold just where it counts as known" {
   var screen = open()
   bold = screen.frame().runs().filter_map(runs => {
     if not runs.any(run => run.style.bold and run.text.contains("P2")) { return none }
-    try runs.map(run => copy run.text).join("").trim_prefix("│").words().first()?.to_int()
+    try inside_borders(runs.map(run => copy run.text).join("")).words().first()?.to_int()
   })
 
   expect bold == [10, 14]
@@ -161,8 +160,8 @@ test "README.md's second day comes out as it's shown there" {
   expect fixing.contains(no_height) and fixing.contains("Open until")
   _ = screen.press("b\r1.400\r\r" + "fBM1\r1.096\r\r")
   _ = screen.press("bP1\r1.200\r\r" + "iC\r1.700\r80\rEast\r" + "fP1\r1.203\r\r")
-  page = screens.text_of(screen.app.survey.book, (80, 40)).lines()[3..14]
-  expect page.map(line => copy line.trim_prefix("│").trim_suffix("│").trim_end()).join("\n") == """
+  page = screens.text_of(screen.app.survey.book, (80, 40))
+  expect table_on(page)[1..12].join("\n") == """
     1 BM1   1.500             21.500 -2 20.000    20.000
     2 P1                1.800           19.700    19.698
       └ Peg at 19.698.

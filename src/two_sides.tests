@@ -183,10 +183,9 @@ test "a shorter screen still shows the selected row, and a wide one shows everyt
 
   var wide = crowded((116, 24))
   page = wide.press("")
-  beside = page.lines()[2..21].map(line => "{line.split_text("│").list().reversed()[1].trim()}")
-  expect beside.join(" ")
-    .starts_with([whole, crest, left_out, blocked_up_to_180, beyond_180].join(" "))
-  expect page.contains("┤") and page.contains(row_5)
+  expect said_on(page).join(" ")
+    == [whole, crest, left_out, blocked_up_to_180, beyond_180].join(" ")
+  expect page.contains(row_5)
 }
 
 table Move  | keys: Str {
