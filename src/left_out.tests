@@ -50,13 +50,7 @@ test "at 80 by 24 there's room for all six sentences, the plot and the selected 
   _ = screen.press("ID\r2.100\r100\rEast\r")
   _ = screen.press("iW\r2.000\r10\rWest\r" + "bBM1\r1.000\r\r" + "iF\r1.700\r150\rEast\r")
   screen.go_to(3)
-  warning_rows = each(0..=4)
-  if warning_rows > 0 {
-    screen.app.mark_save_failed("long ".repeat(15 * warning_rows - 5))
-  }
-
-  page = screen.press("")
-  expect said_on(page) == [
+  sentences: List<Text> = [
     "Drains → from 0 m to 100 m, falling 100 mm (1 in 1,000).",
     "But at 20 m the bed is above its upper end.",
     "○ 1 height not corrected, and left out of the flow.",
@@ -64,7 +58,7 @@ test "at 80 by 24 there's room for all six sentences, the plot and the selected 
     "Up to 20 m it drains ←, falling 20 mm.",
     "Beyond 20 m it drains →, falling 120 mm.",
   ]
-  expect page.contains("└ 0 m ─") and page.contains("19.520 East 20 m")
+  screen.expect_room_for(sentences, "19.520 East 20 m")
 }
 
 type Fate = counts | uncorrected | no_height

@@ -24,8 +24,13 @@ pub fn book_of(readings: List<Reading>) -> Book {
   Book { known_heights: Map.of_pairs([("BM1", 20_000), ("BM2", 19_000)]), readings }
 }
 
-pub fn on_bed(channel: Name, distance: Millimeters, staff: Millimeters) -> Reading {
-  Reading { ..inter("Bed", staff), station: Station { channel, distance } }
+pub fn on_bed(
+  channel: Name,
+  distance: Millimeters,
+  staff: Millimeters,
+  point: Name = "Bed",
+) -> Reading {
+  Reading { ..inter(point, staff), station: Station { channel, distance } }
 }
 
 // Three positions from BM1 and back to it, which close `error` millimeters high.
@@ -48,8 +53,8 @@ pub fn site() -> Book {
     known_heights: Map.of_pairs([("BM1", 20_000)]),
     readings: [
       back("BM1", 1500),
-      Reading { ..on_bed("East", 0, 2100), point: "A" },
-      Reading { ..on_bed("East", 40_000, 2200), point: "B" },
+      on_bed("East", 0, 2100, point: "A"),
+      on_bed("East", 40_000, 2200, point: "B"),
     ],
   }
 }
@@ -73,10 +78,10 @@ pub fn two_days() -> Book {
       back("P2", 1700),
       fore("BM1", 1200),
       back("BM1", 1300),
-      Reading { ..on_bed("East", 0, 2000), point: "A" },
+      on_bed("East", 0, 2000, point: "A"),
       fore("BM1", 1300),
       back("P2", 1200),
-      Reading { ..on_bed("East", 400_000, 1500), point: "B" },
+      on_bed("East", 400_000, 1500, point: "B"),
       fore("T1", 1300),
       back("T1", 1450),
       fore("P2", 1346),
@@ -90,11 +95,11 @@ pub fn mistyped() -> Book {
     known_heights: Map.of_pairs([("BM1", 20_000)]),
     readings: [
       back("BM1", 1500),
-      Reading { ..on_bed("East", 0, 2000), point: "A" },
-      Reading { ..on_bed("East", 20_000, 1980), point: "B" },
+      on_bed("East", 0, 2000, point: "A"),
+      on_bed("East", 20_000, 1980, point: "B"),
       fore("BM1", 1500),
       back("bm1", 1200),
-      Reading { ..on_bed("East", 200_000, 2000), point: "C" },
+      on_bed("East", 200_000, 2000, point: "C"),
       fore("BM1", 1200),
     ],
   }

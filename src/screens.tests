@@ -80,3 +80,15 @@ pub fn said_on(page: Str) -> List<Text> {
   plot = lines.find_where(line => line.contains("┤")) else panic("no plot: {page}")
   copy lines[..plot]
 }
+
+// However many lines NOT SAVED takes, up to four, the screen has these sentences, the whole plot
+// and this text of the selected row.
+pub fn Screen.expect_room_for(edit self, sentences: [Text], row: Str) {
+  warning_rows = each(0..=4)
+  if warning_rows > 0 { @app.mark_save_failed("long ".repeat(15 * warning_rows - 5)) }
+
+  page = @press("")
+  expect said_on(page) == sentences
+  expect page.contains("└ 0 m ─") and page.contains(row)
+  expect page.contains("NOT SAVED") == (warning_rows > 0)
+}

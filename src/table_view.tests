@@ -1,4 +1,4 @@
-import ./book { Book, Reading, Sight, Station }
+import ./book { Book, Reading, Sight }
 import ./keyboard { clear, home, up }
 import ./lengths { Millimeters, Tolerance }
 import ./samples { back, book_of, channel_circuit, closing_keys, fore, inter, on_bed, site }
@@ -84,9 +84,8 @@ fn check_page(positions: Positions, error: Int, tolerance: Tolerance) {
   var readings = List<Reading>()
   for index, position in positions {
     is_last = index == positions.size - 1
-    station = Station { channel: "East", distance: position.distance }
     readings.push(back(if index == 0 { "BM1" } else { "T{index}" }, position.back))
-    readings.push(Reading { ..inter("Bed", position.bed), station })
+    readings.push(on_bed("East", position.distance, position.bed))
     readings.push(
       if is_last {
         fore("BM1", Int(position.back) - error)
@@ -163,8 +162,7 @@ test "every number in a row is whole, whatever its names, from 80 columns up" (
 ) {
   // The second letter takes two columns.
   letter = each("x", "東")
-  station = Station { channel: letter.repeat(channel_length), distance }
-  reading = Reading { ..inter(letter.repeat(point_length), 2100), station }
+  reading = on_bed(letter.repeat(channel_length), distance, 2100, letter.repeat(point_length))
   book = book_of([back("BM1", 1500), reading, fore("BM1", 1497)])
   row = table_of(book, (80 + Int(extra_columns), 24))[2]
   numbers = row.words().filter(word => not word.starts_with(letter) and word != "…").join(" ")
@@ -172,7 +170,7 @@ test "every number in a row is whole, whatever its names, from 80 columns up" (
 }
 
 test "a long point name doesn't cut the distance short on a site whose datum is 1,000 m" {
-  reading = Reading { ..on_bed("East", 1_234_567, -2100), point: "Gopura lintel" }
+  reading = on_bed("East", 1_234_567, -2100, point: "Gopura lintel")
   book = Book {
     known_heights: Map.of_pairs([("BM1", 1_000_000)]),
     readings: [back("BM1", 1500), reading, fore("BM1", 1490)],
@@ -191,7 +189,7 @@ test "a row with long names shows the numbers that it would with short ones" (
 ) {
   set_time_limit(120s)
   numbers = ["x", "x".repeat(20)].map(name => {
-    reading = Reading { ..on_bed(name, distance, staff), point: name }
+    reading = on_bed(name, distance, staff, point: name)
     book = Book {
       known_heights: Map.of_pairs([("BM1", datum)]),
       readings: [back("BM1", 1500), reading, fore("BM1", 1490)]

@@ -16,7 +16,7 @@ const blocked_up_to_180 = "Up to 180 m it drains →, falling 180 mm, but a high
 const beyond_180 = "Beyond 180 m it drains ←, falling 200 mm."
 
 fn east(point: Name, meters: Int, staff: Millimeters) -> Reading {
-  Reading { ..on_bed("East", 1000 * meters, staff), point }
+  on_bed("East", 1000 * meters, staff, point)
 }
 
 // A bed that falls steadily for 180 m, and has its last point on silt.
@@ -131,15 +131,7 @@ const row_5 = " 5 D           2.180                 19.320    19.320 East 180 m"
 
 test "at 80 by 24 there's room for all five sentences, the plot and the selected row" {
   var screen = crowded((80, 24))
-  warning_rows = each(0..=4)
-  if warning_rows > 0 {
-    screen.app.mark_save_failed("long ".repeat(15 * warning_rows - 5))
-  }
-
-  page = screen.press("")
-  expect said_on(page) == [whole, crest, left_out, blocked_up_to_180, beyond_180]
-  expect page.contains("└ 0 m ─") and page.contains(row_5)
-  expect page.contains("NOT SAVED") == (warning_rows > 0)
+  screen.expect_room_for([whole, crest, left_out, blocked_up_to_180, beyond_180], row_5)
 }
 
 test "sentences that take two lines are shown whole too" {
@@ -254,7 +246,7 @@ fn course_by_hand(bed: [(Int, Int)], left: Int, right: Int, tolerance: Int) -> T
   "has no direction."
 }
 
-// What the ticket says that a row of a `rough_bed` adds.
+// The sentences on the two sides of a row of a `rough_bed`, worked out by README.md's rules.
 fn sides_by_hand(book: Book, row: Size) -> List<Text> {
   closing_row =
     book.readings.find_where(reading => reading.sight is :foresight) else panic("it closes")
