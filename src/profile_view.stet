@@ -40,46 +40,50 @@ pub fn Panel.show(self, height: ui.Length, tolerance: Tolerance, selected_row: S
   })
 }
 
+// In the order that they're shown.
 fn sentences_for(survey: Survey, name: Name, whole: Profile, selected_row: Size) -> List<Run> {
-  var sentences = about_whole(whole, survey.book.tolerance)
-  without_height = channel.count_without_height(survey, name)
-  if without_height > 0 { sentences.push(about_no_height(without_height)) }
-  if channel.sides(survey, selected_row) is some(found) {
-    sentences.push(about_side("Up to", found.distance, found.up_to))
-    sentences.push(about_side("Beyond", found.distance, found.beyond))
-  }
-
-  sentences
+  about_flow(whole, survey.book.tolerance)
+    + about_left_out(survey, name, whole)
+    + about_sides(survey, selected_row)
 }
 
-fn about_whole(whole: Profile, tolerance: Tolerance) -> List<Run> {
-  var sentences: List<Run> = [
-    Run {
-      text: verdict(whole.flow, tolerance),
-      style: if whole.flow is :drains(_) { styles.strong } else { styles.plain },
-    },
-  ]
-  if whole.crest is some(top) {
-    sentences.push(Run {
-      text: "But at {place(top.distance)} the bed is above its upper end.",
-      style: styles.pending,
-    })
+fn about_flow(whole: Profile, tolerance: Tolerance) -> List<Run> {
+  direction = Run {
+    text: verdict(whole.flow, tolerance),
+    style: if whole.flow is :drains(_) { styles.strong } else { styles.plain },
   }
 
+  top = whole.crest else return [direction]
+  warning = "But at {place(top.distance)} the bed is above its upper end."
+  [direction, Run { text: warning, style: styles.pending }]
+}
+
+// The channel's readings that don't count for its flow.
+fn about_left_out(survey: Survey, name: Name, whole: Profile) -> List<Run> {
+  var sentences = List<Run>()
   uncorrected = whole.points.count(point => not point.is_corrected)
   if uncorrected > 0 {
-    sentences.push(Run {
-      text: "○ {uncorrected.with_noun("height", "heights")} not corrected, and left out of the flow.",
-      style: styles.pending,
-    })
+    subject = uncorrected.with_noun("height", "heights")
+    text = "○ {subject} not corrected, and left out of the flow."
+    sentences.push(Run { text, style: styles.pending })
+  }
+
+  without_height = channel.count_without_height(survey, name)
+  if without_height > 0 {
+    subject =
+      without_height.with_noun("reading has no height, and is", "readings have no height, and are")
+    sentences.push(Run { text: "{subject} left out of the flow.", style: styles.alarm })
   }
 
   sentences
 }
 
-fn about_no_height(count: Size) -> Run {
-  subject = count.with_noun("reading has no height, and is", "readings have no height, and are")
-  Run { text: "{subject} left out of the flow.", style: styles.alarm }
+fn about_sides(survey: Survey, selected_row: Size) -> List<Run> {
+  sides = channel.sides(survey, selected_row) else return []
+  [
+    about_side("Up to", sides.distance, sides.up_to),
+    about_side("Beyond", sides.distance, sides.beyond),
+  ]
 }
 
 fn about_side(opening: Str, distance: Int, side: Profile) -> Run {
