@@ -9,10 +9,9 @@ pub data Level {
 }
 
 // Why a reading doesn't follow on from the one above it.
-pub table Gap   | message: Str {
-  unknown_point | "No height: a backsight must be on a known point or the last foresight's."
-  no_backsight  | "No height: this instrument position needs a backsight first."
-}
+pub type Gap =
+  | unknown_point  // It's a backsight, on neither a known point nor the last foresight's.
+  | no_backsight   // Its instrument position has none.
 
 pub fn starts_circuit(reading: Reading, known: Int?) -> Bool {
   reading.sight is :backsight and known is not none

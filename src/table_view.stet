@@ -2,10 +2,9 @@
 import extra/term_ui as ui
 import extra/tui { Run, Style }
 import ./book { Sight }
-import ./closure { Closure }
 import ./layout { Area }
 import ./lengths { meters, short_meters, signed }
-import ./levels
+import ./remarks
 import ./styles
 import ./survey { Survey }
 
@@ -44,7 +43,7 @@ pub fn show(survey: Survey, selected: Size) -> Size {
     draw_row(widths, column => Cell { text: column.title, style: styles.strong })
     now_selected = ui.list("readings", count, selected, row => {
       draw_row(widths, column => cell(survey, row, column))
-      for note in wrapped_notes(survey, row, columns, indent) { draw_note(indent, note) }
+      for remark in wrapped_remarks(survey, row, columns, indent) { draw_remark(indent, remark) }
     })
   })
 
@@ -67,15 +66,16 @@ pub fn row_a_page_away(survey: Survey, selected: Size, step: Int, page: Area) ->
 // This leaves room for the book's widest number, so a row is the same height whichever is selected.
 fn height_of(survey: Survey, row: Size, columns: Size) -> Size {
   indent = "{survey.book.readings.size}".size
-  1 + wrapped_notes(survey, row, columns, indent).sum(note => note.text.lines().size)
+  1 + wrapped_remarks(survey, row, columns, indent).sum(remark => remark.text.lines().size)
 }
 
 // Each is broken into the lines that it takes in a table of this width, after the indent.
-fn wrapped_notes(survey: Survey, row: Size, columns: Size, indent: Size) -> List<Run> {
+fn wrapped_remarks(survey: Survey, row: Size, columns: Size, indent: Size) -> List<Run> {
   room = max(columns - scroll_bar - indent, 0)
-  notes(survey, row).map(note => {
-    lines = tui.wrap([note], room).map(runs => runs.map(run => copy run.text).join(""))
-    Run { text: lines.map(line => line.trim_end()).join("\n"), style: note.style }
+  remarks.under(survey, row).map(remark => {
+    wrapped = tui.wrap([Run { text: " └ {remark.text}", style: remark.style }], room)
+    lines = wrapped.map(runs => runs.map(run => copy run.text).join(""))
+    Run { text: lines.map(line => line.trim_end()).join("\n"), style: remark.style }
   })
 }
 
@@ -124,10 +124,10 @@ fn draw_cell(shown: Cell, align: ui.Align, width: ui.Length) {
   })
 }
 
-fn draw_note(indent: Size, note: Run) {
+fn draw_remark(indent: Size, remark: Run) {
   ui.row(() => {
     ui.label("", width: :fixed(indent))
-    ui.text(note.text, style: note.style, width: :fill)
+    ui.text(remark.text, style: remark.style, width: :fill)
   })
 }
 
@@ -176,67 +176,4 @@ table column_for(sight: Sight) -> Column {
   :backsight    => :back
   :intermediate => :inter
   :foresight    => :fore
-}
-
-fn notes(survey: Survey, row: Size) -> List<Run> {
-  [peg_remark(survey, row), check_warning(survey, row), remark(survey, row)].filter_map(
-    found => found.map(note => Run { text: " └ {note.text}", style: note.style })
-  )
-}
-
-// What's written under a marked row, or a backsight that starts a circuit from one.
-fn peg_remark(survey: Survey, row: Size) -> Cell? {
-  reading = survey.book.readings[row]
-  if reading.is_peg {
-    height = survey.lines[row]?.corrected
-      else return Cell { text: "Peg, with no height until it's corrected.", style: styles.pending }
-    return Cell { text: "Peg at {meters(height)}.", style: styles.good }
-  }
-
-  if not levels.starts_circuit(reading, survey.known_height(row)) { return none }
-  peg_row = try survey.peg_above(row)
-  Cell { text: "From the peg in row {peg_row + 1}." }
-}
-
-fn check_warning(survey: Survey, row: Size) -> Cell? {
-  miss = try survey.failed_check(row)
-  side = if miss > 0 { "above" } else { "below" }
-  Cell { text: "Check: {miss.abs()} mm {side} the known height.", style: styles.alarm }
-}
-
-// What's written under a reading that ends a circuit, or that doesn't follow from the one above.
-fn remark(survey: Survey, row: Size) -> Cell? {
-  if levels.gap_at(survey.book, row, survey.known_height(row)) is some(gap) {
-    text: Text = if gap is :unknown_point and survey.peg_above(row) is some(peg_row) {
-      "No height: the peg in row {peg_row + 1} isn't corrected."
-    } else {
-      gap.message
-    }
-
-    return Cell { text, style: styles.alarm }
-  }
-
-  line = try survey.lines[row]
-  if line.last_row == row { verdict(line.closure) } else { none }
-}
-
-fn verdict(outcome: Closure) -> Cell {
-  match outcome {
-    :open => Cell {
-      text: "Open until there's a foresight on a known point.",
-      style: styles.pending,
-    }
-    :flagged(error) => Cell {
-      text: "OUTSIDE TOLERANCE: closing error {signed(error)} mm. Left unadjusted.",
-      style: styles.alarm,
-    }
-    :adjusted(adjustment) if adjustment.error == 0 => Cell {
-      text: "Closes exactly.",
-      style: styles.good,
-    }
-    :adjusted(adjustment) => Cell {
-      text: "Closing error {signed(adjustment.error)} mm, spread over {adjustment.positions.with_noun("position", "positions")}.",
-      style: styles.good,
-    }
-  }
 }
