@@ -153,11 +153,7 @@ pub spec fn is_same(one: Book, other: Book) -> Bool {
 
 pub proof fn undo_restores_the_book(book: Book, change: Change) {
   require book.can_apply(change)
-  claim after_undo(book, change).readings == book.readings
-  claim after_undo(book, change).tolerance == book.tolerance
-  claim every name: Name {
-    after_undo(book, change).known_heights.get(name) == book.known_heights.get(name)
-  }
+  claim is_same(after_undo(book, change), book)
 }
 
 fn after_undo(book: Book, change: Change) -> Book {
