@@ -1,5 +1,6 @@
-// Gathers the points on a channel's bed, and decides which way it drained.
-part proofs/channel
+// Decides which way a channel drained. `flow` judges the points on a bed, and the pub functions at
+// the end gather those from a survey.
+part specs/channel, proofs/channel
 
 import ./book { Book, Name }
 import ./lengths { Millimeters, Tolerance }
@@ -16,233 +17,10 @@ pub type Flow =
   | too_level(Fall)
   | drains(Fall)
 
-// In the order that they first appear.
-pub fn names(book: Book) -> List<Name> {
-  Set.of(book.readings.filter_map(reading => reading.station?.channel)).keys()
-}
-
 pub data Profile { points: List<BedPoint>, flow: Flow, crest: BedPoint? }
-
-// Other modules only get a flow from this and `sides`, so it's always by the book's own tolerance.
-pub fn profile(survey: Survey, name: Str) -> Profile {
-  claim result.points == bed(survey.book, survey.lines, name)
-  claim result.flow == flow(result.points, survey.book.tolerance)
-  claim if result.flow is :drains(fall) {
-    is_crest_of(result.points, fall, survey.book.tolerance, result.crest)
-  } else {
-    result.crest is none
-  }
-
-  // Whoever checks a direction against the table finds two rows of this channel, both in adjusted
-  // circuits, that fall that way by the book's tolerance or more.
-  claim if result.flow is :drains(fall) {
-    any upper in 0..survey.lines.size {
-      any lower in 0..survey.lines.size {
-        adjusted_height(survey, name, upper, fall.from) is some(high)
-          and adjusted_height(survey, name, lower, fall.to) is some(low)
-          and high > low
-          and high - low >= survey.book.tolerance
-          and high - low == fall.drop
-      }
-    }
-  }
-
-  whole = profile_of(bed(survey.book, survey.lines, name), survey.book.tolerance)
-  prove every point in whole.points {
-    if point.is_corrected {
-      adjusted_height(survey, name, point.row, point.distance) == point.height
-    }
-  }
-
-  prove if whole.flow is :drains(fall) {
-    any high in whole.points {
-      any low in whole.points {
-        high.is_corrected
-          and low.is_corrected
-          and high.distance == fall.from
-          and low.distance == fall.to
-          and high.height - low.height == fall.drop
-      }
-    }
-  }
-
-  whole
-}
-
-// How many of the channel's readings its profile leaves out.
-pub fn count_without_height(survey: Survey, name: Str) -> Size {
-  claim result + profile(survey, name).points.size
-    == survey.book.readings.count(reading => reading.station?.channel == name)
-
-  var count = 0
-  for row, reading in survey.book.readings {
-    invariant count + rows_on_bed(survey.book, survey.lines, name, row)
-      == survey.book.readings[..row].count(above => above.station?.channel == name)
-
-    if survey.lines[row] is none and reading.station?.channel == name { count += 1 }
-  }
-
-  count
-}
 
 // The bed on each side of a distance, taken alone. The points at that distance are on both.
 pub data Sides { distance: Millimeters, up_to: Profile, beyond: Profile }
-
-// A row only has sides if it has a corrected height, and lies between the ends of its channel.
-pub fn sides(survey: Survey, row: Size) -> Sides? {
-  claim if survey.book.readings.get(row)?.station is some(station)
-      and survey.lines[row]?.corrected is not none {
-    result == split(
-      bed(survey.book, survey.lines, station.channel),
-      station.distance,
-      survey.book.tolerance,
-    )
-  } else {
-    result is none
-  }
-
-  // Whoever checks a side's direction against the table finds that any two rows of this channel at
-  // its ends, in adjusted circuits, fall that way by at least what's said and the book's tolerance.
-  claim if result is some(found) and survey.book.readings[row].station is some(station) {
-    is_borne_out(survey, station.channel, found.up_to.flow)
-      and is_borne_out(survey, station.channel, found.beyond.flow)
-  }
-
-  station = try survey.book.readings.get(row)?.station
-  if survey.lines[row]?.corrected is none { return none }
-  points = bed(survey.book, survey.lines, station.channel)
-  halves = try split(points, station.distance, survey.book.tolerance)
-
-  // The bed has a point for each of the channel's rows, so what's true of it is true of the table.
-  proof table_bears_out(survey, station.channel, points, halves.up_to.flow)
-
-  // The same goes for the other side.
-  proof table_bears_out(survey, station.channel, points, halves.beyond.flow)
-  halves
-}
-
-spec fn runs_downhill(points: [BedPoint], found: Flow, tolerance: Int) -> Bool {
-  :drains(fall) = found else return true
-  fall.drop >= max(tolerance, 1) and falls_by(points, fall.from, fall.to, fall.drop)
-}
-
-spec fn is_borne_out(survey: Survey, name: Str, found: Flow) -> Bool {
-  :drains(fall) = found else return true
-  fall.drop >= max(survey.book.tolerance, 1) and every upper in 0..survey.lines.size {
-    every lower in 0..survey.lines.size {
-      if adjusted_height(survey, name, upper, fall.from) is some(high)
-          and adjusted_height(survey, name, lower, fall.to) is some(low) {
-        high - low >= fall.drop
-      }
-    }
-  }
-}
-
-fn split(points: [BedPoint], distance: Millimeters, tolerance: Tolerance) -> Sides? {
-  proved require any point in points { point.is_corrected and point.distance == distance }
-  claim (result is not none)
-    == ((any point in points { point.is_corrected and point.distance < distance })
-      and any point in points { point.is_corrected and point.distance > distance })
-
-  // Each side is judged as a channel would be that had only its points.
-  claim if result is some(found) {
-    found.distance == distance
-      and found.up_to == profile_of(points.filter(point => point.distance <= distance), tolerance)
-      and found.beyond == profile_of(points.filter(point => point.distance >= distance), tolerance)
-  }
-
-  // One runs to the channel's least distance, and the other to its greatest.
-  claim if result is some(found) {
-    found.up_to.flow is :drains(before) | :too_level(before)
-      and found.beyond.flow is :drains(after) | :too_level(after)
-      and max(before.from, before.to) == distance
-      and min(after.from, after.to) == distance
-      and are_ends(points, min(before.from, before.to), max(after.from, after.to))
-  }
-
-  // No reading at a side's ends is left out of it.
-  claim if result is some(found) {
-    runs_downhill(points, found.up_to.flow, tolerance)
-      and runs_downhill(points, found.beyond.flow, tolerance)
-  }
-
-  up_to = profile_of(points.filter(point => point.distance <= distance), tolerance)
-  beyond = profile_of(points.filter(point => point.distance >= distance), tolerance)
-  if up_to.flow is :too_few_points or beyond.flow is :too_few_points { return none }
-  Sides { distance, up_to, beyond }
-}
-
-fn profile_of(take points: List<BedPoint>, tolerance: Tolerance) -> Profile {
-  claim result.points == old points and result.flow == flow(result.points, tolerance)
-  claim if result.flow is :drains(fall) {
-    is_crest_of(result.points, fall, tolerance, result.crest)
-  } else {
-    result.crest is none
-  }
-
-  found = flow(points, tolerance)
-  top = if found is :drains(fall) { crest(points, fall, tolerance) } else { none }
-  Profile { points, flow: found, crest: top }
-}
-
-// The corrected height in this row, if it's at that place on the channel.
-spec fn adjusted_height(survey: Survey, name: Str, row: Int, distance: Int) -> Int? {
-  station = try survey.book.readings.get(row)?.station
-  some(some(line)) = survey.lines.get(row) else return none
-  if station.channel != name or station.distance != distance { return none }
-  if line.closure is :adjusted(_) { line.corrected } else { none }
-}
-
-// The channel's readings that have a height, with the corrected one wherever there is one.
-fn bed(book: Book, lines: [Line?], channel: Str) -> List<BedPoint> {
-  require lines.size == book.readings.size
-  claim every point in result { is_point_of(book, lines, channel, point) }
-  claim every row in 0..lines.size {
-    if is_on_bed(book, lines, channel, row) {
-      any point in result { point.row == row }
-    }
-  }
-
-  claim result.size == rows_on_bed(book, lines, channel, lines.size)
-
-  var points = List<BedPoint>()
-  for row, reading in book.readings {
-    station = reading.station else continue
-    line = lines[row] else continue
-    if station.channel != channel { continue }
-    points.push(BedPoint {
-      row,
-      distance: station.distance,
-      height: line.corrected else line.level.ground,
-      is_corrected: line.corrected is not none,
-    })
-  }
-
-  points
-}
-
-spec fn is_on_bed(book: Book, lines: [Line?], channel: Str, row: Int) -> Bool {
-  book.readings.get(row)?.station is some(station)
-    and station.channel == channel
-    and lines.get(row) is some(some(_))
-}
-
-// Counts the rows above `end`.
-spec fn rows_on_bed(book: Book, lines: [Line?], channel: Str, end: Int) -> Int {
-  range_list(0, end).count(row => is_on_bed(book, lines, channel, row))
-}
-
-spec fn is_point_of(book: Book, lines: [Line?], channel: Str, point: BedPoint) -> Bool {
-  station = book.readings.get(point.row)?.station else return false
-  some(some(line)) = lines.get(point.row) else return false
-  station.channel == channel
-    and station.distance == point.distance
-    and if point.is_corrected {
-      line.corrected == point.height
-    } else {
-      line.corrected is none and line.level.ground == point.height
-    }
-}
 
 // Compares the two ends of the stretch that has corrected heights.
 fn flow(points: [BedPoint], tolerance: Tolerance) -> Flow {
@@ -313,47 +91,150 @@ fn crest(points: [BedPoint], fall: Fall, tolerance: Tolerance) -> BedPoint? {
   if rise >= tolerance and rise > 0 { highest } else { none }
 }
 
-// There's a crest exactly when a corrected height stands above the upper end, and it's the highest.
-spec fn is_crest_of(points: [BedPoint], fall: Fall, tolerance: Int, found: BedPoint?) -> Bool {
-  top = found
-    else return every point in points { not stands_above(points, point, fall.from, tolerance) }
-
-  points.has(top) and stands_above(points, top, fall.from, tolerance) and every point in points {
-    if point.is_corrected { point.height <= top.height }
+fn profile_of(take points: List<BedPoint>, tolerance: Tolerance) -> Profile {
+  claim result.points == old points and result.flow == flow(result.points, tolerance)
+  claim if result.flow is :drains(fall) {
+    is_crest_of(result.points, fall, tolerance, result.crest)
+  } else {
+    result.crest is none
   }
+
+  found = flow(points, tolerance)
+  top = if found is :drains(fall) { crest(points, fall, tolerance) } else { none }
+  Profile { points, flow: found, crest: top }
 }
 
-spec fn stands_above(points: [BedPoint], top: BedPoint, distance: Int, tolerance: Int) -> Bool {
-  top.is_corrected and every point in points {
-    if point.is_corrected and point.distance == distance {
-      top.height - point.height >= max(tolerance, 1)
-    }
+fn split(points: [BedPoint], distance: Millimeters, tolerance: Tolerance) -> Sides? {
+  proved require any point in points { point.is_corrected and point.distance == distance }
+  claim (result is not none)
+    == ((any point in points { point.is_corrected and point.distance < distance })
+      and any point in points { point.is_corrected and point.distance > distance })
+
+  // Each side is judged as a channel would be that had only its points.
+  claim if result is some(found) {
+    found.distance == distance
+      and found.up_to == profile_of(points.filter(point => point.distance <= distance), tolerance)
+      and found.beyond == profile_of(points.filter(point => point.distance >= distance), tolerance)
   }
+
+  // One runs to the channel's least distance, and the other to its greatest.
+  claim if result is some(found) {
+    found.up_to.flow is :drains(before) | :too_level(before)
+      and found.beyond.flow is :drains(after) | :too_level(after)
+      and max(before.from, before.to) == distance
+      and min(after.from, after.to) == distance
+      and are_ends(points, min(before.from, before.to), max(after.from, after.to))
+  }
+
+  // No reading at a side's ends is left out of it.
+  claim if result is some(found) {
+    runs_downhill(points, found.up_to.flow, tolerance)
+      and runs_downhill(points, found.beyond.flow, tolerance)
+  }
+
+  up_to = profile_of(points.filter(point => point.distance <= distance), tolerance)
+  beyond = profile_of(points.filter(point => point.distance >= distance), tolerance)
+  if up_to.flow is :too_few_points or beyond.flow is :too_few_points { return none }
+  Sides { distance, up_to, beyond }
 }
 
-spec fn has_two_distances(points: [BedPoint]) -> Bool {
-  any one in points {
-    any other in points {
-      one.is_corrected and other.is_corrected and one.distance != other.distance
-    }
-  }
+// In the order that they first appear.
+pub fn names(book: Book) -> List<Name> {
+  Set.of(book.readings.filter_map(reading => reading.station?.channel)).keys()
 }
 
-spec fn are_ends(points: [BedPoint], one: Int, other: Int) -> Bool {
-  one != other
-    and (any point in points { point.is_corrected and point.distance == one })
-    and (any point in points { point.is_corrected and point.distance == other })
-    and every point in points {
-      if point.is_corrected { min(one, other) <= point.distance <= max(one, other) }
-    }
-}
-
-spec fn falls_by(points: [BedPoint], from: Int, to: Int, drop: Int) -> Bool {
-  every high in points {
-    every low in points {
-      if high.is_corrected and low.is_corrected and high.distance == from and low.distance == to {
-        high.height - low.height >= drop
-      }
+// The channel's readings that have a height, with the corrected one wherever there is one.
+fn bed(book: Book, lines: [Line?], channel: Str) -> List<BedPoint> {
+  require lines.size == book.readings.size
+  claim every point in result { is_point_of(book, lines, channel, point) }
+  claim every row in 0..lines.size {
+    if is_on_bed(book, lines, channel, row) {
+      any point in result { point.row == row }
     }
   }
+
+  claim result.size == rows_on_bed(book, lines, channel, lines.size)
+
+  var points = List<BedPoint>()
+  for row, reading in book.readings {
+    station = reading.station else continue
+    line = lines[row] else continue
+    if station.channel != channel { continue }
+    points.push(BedPoint {
+      row,
+      distance: station.distance,
+      height: line.corrected else line.level.ground,
+      is_corrected: line.corrected is not none,
+    })
+  }
+
+  points
+}
+
+// Other modules only get a flow from this and `sides`, so it's always by the book's own tolerance.
+pub fn profile(survey: Survey, name: Str) -> Profile {
+  claim result.points == bed(survey.book, survey.lines, name)
+  claim result.flow == flow(result.points, survey.book.tolerance)
+  claim if result.flow is :drains(fall) {
+    is_crest_of(result.points, fall, survey.book.tolerance, result.crest)
+  } else {
+    result.crest is none
+  }
+
+  // Whoever checks a direction against the table finds two rows of this channel, both in adjusted
+  // circuits, that fall that way by the book's tolerance or more.
+  claim if result.flow is :drains(fall) { is_in_table(survey, name, fall) }
+
+  whole = profile_of(bed(survey.book, survey.lines, name), survey.book.tolerance)
+  proof table_has_the_fall(survey, name, whole.points, whole.flow)
+  whole
+}
+
+// How many of the channel's readings its profile leaves out.
+pub fn count_without_height(survey: Survey, name: Str) -> Size {
+  claim result + profile(survey, name).points.size
+    == survey.book.readings.count(reading => reading.station?.channel == name)
+
+  var count = 0
+  for row, reading in survey.book.readings {
+    invariant count + rows_on_bed(survey.book, survey.lines, name, row)
+      == survey.book.readings[..row].count(above => above.station?.channel == name)
+
+    if survey.lines[row] is none and reading.station?.channel == name { count += 1 }
+  }
+
+  count
+}
+
+// A row only has sides if it has a corrected height, and lies between the ends of its channel.
+pub fn sides(survey: Survey, row: Size) -> Sides? {
+  claim if survey.book.readings.get(row)?.station is some(station)
+      and survey.lines[row]?.corrected is not none {
+    result == split(
+      bed(survey.book, survey.lines, station.channel),
+      station.distance,
+      survey.book.tolerance,
+    )
+  } else {
+    result is none
+  }
+
+  // Whoever checks a side's direction against the table finds that any two rows of this channel at
+  // its ends, in adjusted circuits, fall that way by at least what's said and the book's tolerance.
+  claim if result is some(found) and survey.book.readings[row].station is some(station) {
+    is_borne_out(survey, station.channel, found.up_to.flow)
+      and is_borne_out(survey, station.channel, found.beyond.flow)
+  }
+
+  station = try survey.book.readings.get(row)?.station
+  if survey.lines[row]?.corrected is none { return none }
+  points = bed(survey.book, survey.lines, station.channel)
+  halves = try split(points, station.distance, survey.book.tolerance)
+
+  // The bed has a point for each of the channel's rows, so what's true of it is true of the table.
+  proof table_bears_out(survey, station.channel, points, halves.up_to.flow)
+
+  // The same goes for the other side.
+  proof table_bears_out(survey, station.channel, points, halves.beyond.flow)
+  halves
 }

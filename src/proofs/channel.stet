@@ -1,5 +1,29 @@
-// Why a side agrees with the table, and is the same from either end of the channel.
+// Why a flow agrees with the table, and why a side is the same from either end of the channel.
 part of channel
+
+proof fn table_has_the_fall(survey: Survey, name: Str, points: [BedPoint], found: Flow) {
+  require every point in points { is_point_of(survey.book, survey.lines, name, point) }
+  require found == flow(points, survey.book.tolerance)
+  claim if found is :drains(fall) { is_in_table(survey, name, fall) }
+
+  prove every point in points {
+    if point.is_corrected {
+      adjusted_height(survey, name, point.row, point.distance) == point.height
+    }
+  }
+
+  prove if found is :drains(fall) {
+    any high in points {
+      any low in points {
+        high.is_corrected
+          and low.is_corrected
+          and high.distance == fall.from
+          and low.distance == fall.to
+          and high.height - low.height == fall.drop
+      }
+    }
+  }
+}
 
 proof fn table_bears_out(survey: Survey, name: Str, points: [BedPoint], found: Flow) {
   require every point in points { is_point_of(survey.book, survey.lines, name, point) }
@@ -74,28 +98,4 @@ proof fn crest_is_no_lower(
   require is_crest_of(points, fall, tolerance, found)
   require is_crest_of(mirrored, turned, tolerance, other)
   claim if found is some(top) { other is some(twin) and twin.height >= top.height }
-}
-
-spec fn has_mirrors(points: [BedPoint], mirrored: [BedPoint], length: Int) -> Bool {
-  every point in points {
-    any other in mirrored { is_mirror(point, other, length) }
-  }
-}
-
-spec fn is_mirror(one: BedPoint, other: BedPoint, length: Int) -> Bool {
-  one.distance + other.distance == length
-    and one.height == other.height
-    and one.is_corrected == other.is_corrected
-}
-
-spec fn is_turned(one: Profile, other: Profile, length: Int) -> Bool {
-  drains_back(one.flow, other.flow, length) and one.crest?.height == other.crest?.height
-}
-
-spec fn drains_back(one: Flow, other: Flow, length: Int) -> Bool {
-  :drains(fall) = one else return other is not :drains(_)
-  other is :drains(turned)
-    and fall.from + turned.from == length
-    and fall.to + turned.to == length
-    and fall.drop == turned.drop
 }
