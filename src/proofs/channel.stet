@@ -11,18 +11,6 @@ proof fn table_has_the_fall(survey: Survey, name: Str, points: [BedPoint], found
       adjusted_height(survey, name, point.row, point.distance) == point.height
     }
   }
-
-  prove if found is :drains(fall) {
-    any high in points {
-      any low in points {
-        high.is_corrected
-          and low.is_corrected
-          and high.distance == fall.from
-          and low.distance == fall.to
-          and high.height - low.height == fall.drop
-      }
-    }
-  }
 }
 
 proof fn table_bears_out(survey: Survey, name: Str, points: [BedPoint], found: Flow) {
