@@ -1,7 +1,11 @@
 // Follows the examples in README.md.
 import server/scenarios { read_file, write_file }
+import ./book { Book }
+import ./keyboard { up }
 import ./machine { book_path, press, screen, start, with_card }
+import ./screens { panel_on, table_on }
 
+const readme: [u8] = embed "../README.md"
 const baray: [u8] = embed "../examples/baray.json"
 
 test "the finished book has a flagged circuit and three channels, and a look leaves it unchanged"
@@ -22,4 +26,37 @@ test "the finished book has a flagged circuit and three channels, and a look lea
     program.type_text("q")
     expect program.wait_for_exit(5s) == 0 and read_file(book_path)?.bytes == baray
   })
+}
+
+fn lines_of_section(title: Str) -> List<Text> {
+  text = readme.utf8() else panic("README.md is text")
+  rest = text.cut_text("## {title}\n").1 else panic("README.md has no {title}")
+  rest.cut_text("\n## ").0.lines().map(line => copy line)
+}
+
+// What a row of a table of keys and fields says to type.
+fn keys_in(row: Str) -> Text {
+  cells = row.replace("`", "").split('|').map(cell => copy cell.trim())
+  var keys = cells[1].replace(" ", "").replace("↑", up)
+  if cells[2].is_empty() { return keys }
+  for field in cells[2].split_text(", ") {
+    keys.add(if field == "blank" { "\r" } else { "{field}\r" })
+  }
+
+  keys
+}
+
+test "each example's keys bring up the lines that are shown for it" {
+  lines =
+    lines_of_section(each("A first circuit", "Each side of a point", "A second day, from a peg"))
+  var example = screens.open(Book {}, (80, 40))
+  for line in lines {
+    if line.starts_with("| `") { _ = example.press(keys_in(line)) }
+  }
+
+  page = example.press("")
+  shown = lines.filter_map(line => line.strip_prefix("    "))
+  expect shown.size >= 3
+  expect (table_on(page) + panel_on(page)).filter(line => shown.has(line)).join("\n")
+    == shown.join("\n")
 }
