@@ -21,13 +21,10 @@ ChangedElsewhere is Shown {
 
 pub fn encode(book: Book) -> Text { json.pretty(json.encode(book)) + "\n" }
 
-// A file may have been written by hand, so its names are cleaned and its marks are checked.
+// A file may have been written by hand, so its names are cleaned.
 fn decode(contents: [u8]) -> Book {
-  claim if succeeds { pegs.are_sound(result) }
-
   var book = json.decode_saved<Book>(contents)
   book.clean_names()
-  pegs.check_book(book)
   book
 }
 
@@ -41,6 +38,7 @@ pub fn open(path: Path) -> (BookFile, Book) {
   }
 
   book = decode(contents)
+  pegs.check_book(book)
   (BookFile { expected: Set.of([sha256(contents)]) }, book)
 }
 
